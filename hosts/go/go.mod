@@ -1,0 +1,3 @@
+module riskbands
+
+go 1.24
