@@ -1,0 +1,39 @@
+fn counting(from: Int, to: Int) -> List<F64> { List.filled_by(to - from + 1, i => F64(from + i)) }
+
+test "distinct values are split evenly, whatever their order" {
+  expect fine_cuts(counting(1, 100), 4) == [25.0, 50.0, 75.0]
+  expect fine_cuts(counting(1, 100).reversed(), 4) == [25.0, 50.0, 75.0]
+}
+
+test "a rare value gets its own group if there's room" {
+  expect fine_cuts([1.0] + List.filled(100, 2.0) + [3.0, 4.0], each(4, Int.max_value()))
+    == [1.0, 2.0, 3.0]
+}
+
+test "a very common value is cut off on both sides" {
+  expect fine_cuts(counting(1, 40) + List.filled(60, 13.0), 4) == [12.0, 13.0, 15.0]
+}
+
+test "missing values take no part" {
+  expect fine_cuts(counting(1, 4) + List.filled(50, F64.nan()), 2) == [2.0]
+  expect fine_cuts([F64.nan()], 5).is_empty()
+  expect fine_cuts([], 5).is_empty()
+}
+
+test "the two zeros are one value, which is shown as 0" {
+  expect fine_cuts([0.0, -0.0, 1.0], 5).map(cut => cut.bits()) == [0]
+}
+
+test "no group is empty, and only a single value makes one large" (draws: List<u8>, spare: u8) {
+  column = draws.map(draw => F64(draw % 32))
+  max_groups = Int(spare % 12) + 1
+  if column.is_empty() { return }
+
+  bounds = [-1.0] + fine_cuts(column, max_groups) + [32.0]
+  expect bounds.size - 1 <= max_groups
+  for at in 1..bounds.size {
+    group = column.filter(value => bounds[at - 1] < value <= bounds[at])
+    expect not group.is_empty()
+    expect group.min() == group.max() or group.size <= 2 * column.size.ceil_div(max_groups)
+  }
+}
