@@ -12,7 +12,10 @@ pub fn Tally.has_rate_at_most(self, other: Tally) -> Bool {
   i128(@events) * other.rows <= i128(other.events) * @rows
 }
 
-// Says that `tally` counts exactly the rows whose band number is in `first..end`.
+pub spec fn row_count(tallies: [Tally]) -> Int { tallies.sum(tally => tally.rows) }
+pub spec fn event_count(tallies: [Tally]) -> Int { tallies.sum(tally => tally.events) }
+
+// Says that the tally counts exactly the rows whose band number is in `first..end`.
 pub spec fn Tally.counts(
   self,
   column: [F64],
@@ -33,7 +36,7 @@ pub fn tally_by_band(column: [F64], outcomes: [Bool], cuts: [F64]) -> List<Tally
   require column.size == outcomes.size
 
   claim result.size == cuts.size + 2
-  claim result.sum(tally => tally.rows) == column.size
+  claim row_count(result) == column.size
   claim every number, tally in result { tally.counts(column, outcomes, cuts, number, number + 1) }
 
   var tallies = List.filled(cuts.size + 2, Tally {})

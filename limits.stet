@@ -1,0 +1,35 @@
+// What the caller asks of the ordinary bands. None of it applies to the band for missing values.
+
+import ./tally { Tally }
+
+export const default_max_bands = 5
+export const default_fine_groups = 100
+
+// Which way the outcome rate goes as the values grow.
+pub type Trend = rising | falling
+
+// Returns true if `upper` may follow `lower`. An equal rate is no reversal, so it always may.
+pub fn Trend.allows(self, lower: Tally, upper: Tally) -> Bool {
+  match self {
+    :rising => lower.has_rate_at_most(upper)
+    :falling => upper.has_rate_at_most(lower)
+  }
+}
+
+pub data Limits {
+  min_rows: Int,
+  max_rows: Int? = none,
+  max_bands: Int = default_max_bands,
+  // The most groups to form before merging. More give finer cut points, and take longer.
+  fine_groups: Int = default_fine_groups,
+  // If this is none, the trend that fits the data better is chosen.
+  trend: Trend? = none,
+}
+
+pub fn Limits.are_valid(self) -> Bool {
+  @min_rows >= 1 and @allows_size(@min_rows) and @max_bands >= 1 and @fine_groups >= 1
+}
+
+pub fn Limits.allows_size(self, rows: Int) -> Bool {
+  rows >= @min_rows and not (@max_rows is some(most) and rows > most)
+}

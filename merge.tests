@@ -1,0 +1,109 @@
+import random
+
+// Makes groups of ten rows each.
+fn tens(events: [Size]) -> List<Tally> { events.map(count => Tally { rows: 10, events: count }) }
+
+fn ends(groups: [Tally], limits: Limits) -> List<Size>? {
+  best_plan(groups, limits).map(plan => plan.spans.map(span => span.end))
+}
+
+const any_size = Limits { min_rows: 1 }
+
+test "a dip is merged away, in whichever direction the rates go" {
+  expect ends(tens([1, 4, 3, 8]), any_size) == [1, 3, 4]
+  expect best_plan(tens([1, 4, 3, 8]), any_size)?.trend == :rising
+  expect ends(tens([8, 3, 4, 1]), any_size) == [1, 3, 4]
+  expect best_plan(tens([8, 3, 4, 1]), any_size)?.trend == :falling
+}
+
+test "a required trend that the data goes against leaves one band" {
+  expect ends(tens([1, 4, 8]), Limits { min_rows: 1, trend: :falling }) == [3]
+}
+
+test "the limits on size and number are met exactly" {
+  groups = tens([0, 5, 6, 7])
+  expect ends(groups, Limits { min_rows: 10, max_bands: 2 }) == [1, 4]
+  expect ends(groups, Limits { min_rows: 11 }) == [2, 4]
+  expect ends(groups, Limits { min_rows: 1, max_rows: 20, max_bands: 2 }) == [2, 4]
+  expect ends(groups, Limits { min_rows: 1, max_rows: 19, max_bands: 3 }) is none
+  expect ends(groups, Limits { min_rows: 41 }) is none
+}
+
+test "equal rates are only split to meet the maximum size" {
+  expect ends(tens([3, 3, 3, 3]), any_size) == [4]
+  expect ends(tens([3, 3, 3, 3]), Limits { min_rows: 1, max_rows: 20 }) == [2, 4]
+}
+
+test "a rising trend wins a tie" {
+  expect best_plan(tens([1, 9, 1]), any_size)?.trend == :rising
+}
+
+test "a worse start is kept if it leaves room for the next band" {
+  // The best two bands for the first three groups end on a rate of 0.9, which 0.7 can't follow.
+  expect ends(tens([0, 3, 9]), Limits { min_rows: 1, max_bands: 2 }) == [2, 3]
+  groups = tens([0, 3, 9]) + [Tally { rows: 20, events: 14 }]
+  expect ends(groups, Limits { min_rows: 1, max_rows: 20, max_bands: 3, trend: :rising })
+    == [1, 3, 4]
+}
+
+// The model below tries every way to cut the groups. It shares no code with the search.
+
+// A band has at most 16 rows here, and every size up to that divides this number.
+const common_multiple = 720_720
+
+// Returns the squared error of predicting each outcome by its band's rate, times common_multiple.
+fn squared_error(bands: [Tally]) -> Int {
+  bands.sum(band => band.events * (band.rows - band.events) * (common_multiple / band.rows))
+}
+
+// Ends a band after each group whose bit is set, and after the last.
+fn cut_by(groups: [Tally], bits: Int) -> List<Tally> {
+  var bands = List<Tally>(), rows = 0, events = 0
+  for at, group in groups {
+    rows += group.rows
+    events += group.events
+    if ((bits >> at) & 1) == 1 or at == groups.size - 1 {
+      bands.push(Tally { rows, events })
+      (rows, events) = (0, 0)
+    }
+  }
+
+  bands
+}
+
+fn is_acceptable(bands: [Tally], limits: Limits) -> Bool {
+  rates = bands.map(band => band.events * (common_multiple / band.rows))
+  rises = rates.is_sorted() and limits.trend != :falling
+  falls = rates.reversed().is_sorted() and limits.trend != :rising
+  (rises or falls)
+    and bands.size <= limits.max_bands
+    and bands.all(band => limits.min_rows <= band.rows <= (limits.max_rows else band.rows))
+}
+
+fn expect_the_best(groups: [Tally], limits: Limits) {
+  acceptable = List
+    .filled_by(1 << (groups.size - 1), bits => cut_by(groups, bits))
+    .filter(bands => is_acceptable(bands, limits))
+  found = best_plan(groups, limits).map(plan => plan.spans.map(span => span.tally))
+  expect (found is none) == acceptable.is_empty()
+
+  bands = found else return
+  expect acceptable.has(bands)
+  expect squared_error(bands) == acceptable.map(other => squared_error(other)).min()
+}
+
+test "no other way to cut the groups is better" (seed: u64, trend: Trend?) {
+  var rng = random.new(seed)
+  for _ in 0..10 {
+    var groups = List<Tally>(), rows_left = 16
+    while rows_left > 0 and groups.size < 8 {
+      rows = 1 + rng.below(min(rows_left, 4))
+      groups.push(Tally { rows, events: rng.below(rows + 1) })
+      rows_left -= rows
+    }
+
+    min_rows = 1 + rng.below(4)
+    max_rows: Int? = if rng.below(2) == 0 { none } else { min_rows + rng.below(10) }
+    expect_the_best(groups, Limits { min_rows, max_rows, max_bands: 1 + rng.below(6), trend })
+  }
+}
