@@ -26,3 +26,82 @@ test "bad cut points are refused before the column is touched" {
   expect recode(edit column, bad[each(0..5)]) fails :invalid_cuts
   expect column == [5.0, 6.0]
 }
+
+// Makes ten rows for each value, of which the given number have the outcome yes.
+fn sample(values: [(F64, Int)]) -> (List<F64>, List<Bool>) {
+  column = values.flat_map(((value, _)) => List.filled(10, value))
+  outcomes = values.flat_map(((_, events)) => List.filled_by(10, row => row < events))
+  (column, outcomes)
+}
+
+test "a fit reports its cut points, counts and trend" {
+  (column, outcomes) = sample([(60.0, 3), (5.0, 1), (nan, 9), (120.0, 8), (30.0, 4)])
+  expect fit(column, outcomes, Limits { min_rows: 10 }) == Banding {
+    cuts: [5.0, 60.0],
+    bands: [
+      Tally { rows: 10, events: 9 },
+      Tally { rows: 10, events: 1 },
+      Tally { rows: 20, events: 7 },
+      Tally { rows: 10, events: 8 },
+    ],
+    trend: :rising,
+  }
+}
+
+test "the limits don't apply to missing values" {
+  (column, outcomes) = sample([(1.0, 9), (2.0, 2)])
+  missing = each(0, 1, 50)
+  found = fit(column + List.filled(missing, nan), outcomes + List.filled(missing, true), Limits {
+    min_rows: 10,
+    max_rows: 10,
+  })
+
+  expect found.bands.map(band => band.rows) == [missing, 10, 10]
+  expect found.trend == :falling
+}
+
+test "one value, or one outcome, gives a single band and no trend" {
+  events = each(0, 10)
+  (column, outcomes) = sample(each([(7.0, 1), (7.0, 9)], [(1.0, events), (2.0, events)]))
+  found = fit(column, outcomes, Limits { min_rows: 1 })
+  expect found.cuts.is_empty() and found.bands[1].rows == 20 and found.trend is none
+}
+
+test "infinities can have bands of their own" {
+  (column, outcomes) = sample([(-infinity, 1), (0.0, 5), (infinity, 9)])
+  expect fit(column, outcomes, Limits { min_rows: 1 }).cuts == [-infinity, 0.0]
+}
+
+test "huge limits cost nothing" {
+  (column, outcomes) = sample([(1.0, 1), (2.0, 5)])
+  most = Int.max_value()
+  limits = Limits { min_rows: 1, max_rows: most, max_bands: most, fine_groups: most }
+  expect fit(column, outcomes, limits).cuts == [1.0]
+}
+
+test "a fit says why it's refused" {
+  (column, outcomes) = sample([(1.0, 1), (2.0, 5), (nan, 5)])
+  expect fit(column, outcomes[1..], Limits { min_rows: 1 }) fails :lengths_differ
+  expect fit(column, outcomes, Limits { min_rows: 21 }) fails :too_few_rows
+  expect fit([], [], Limits { min_rows: 1 }) fails :too_few_rows
+  expect fit([nan], [true], Limits { min_rows: 1 }) fails :too_few_rows
+
+  // Ten equal values can't be split to meet the maximum.
+  expect fit(column, outcomes, Limits { min_rows: 1, max_rows: 9 }) fails :no_bands_fit
+
+  invalid = each(
+    Limits { min_rows: 0 },
+    Limits { min_rows: 5, max_rows: 4 },
+    Limits { min_rows: 1, max_bands: 0 },
+    Limits { min_rows: 1, fine_groups: 0 },
+  )
+  expect fit(column, outcomes, invalid) fails :invalid_limits
+}
+
+test "the order of the rows makes no difference" (rows: List<(F64, Bool)>, spare: u8) {
+  limits = Limits { min_rows: 1, fine_groups: 1 + Int(spare % 8) }
+  forward = rows + [(0.0, true)]
+  backward = forward.reversed()
+  expect fit(forward.map(row => row.0), forward.map(row => row.1), limits)
+    == fit(backward.map(row => row.0), backward.map(row => row.1), limits)
+}

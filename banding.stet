@@ -1,0 +1,64 @@
+// What a fit gives the caller, and how it's made from a plan.
+
+part proofs/banding
+
+import ./cuts { are_ascending, band_number }
+import ./limits { Limits, Trend }
+import ./plan { Plan, Span }
+import ./tally { Tally, event_count, row_count }
+
+pub data Banding {
+  // The highest value of each ordinary band but the last.
+  cuts: List<F64>,
+  // Each band is at the index of its number, so the first is for missing values.
+  bands: List<Tally>,
+  // This is none if all the ordinary bands have the same rate.
+  trend: Trend?,
+}
+
+// Says that the ordinary bands meet the limits, and that their rates never reverse.
+pub spec fn Banding.meets(self, limits: Limits) -> Bool {
+  1 <= @bands.size - 1 <= limits.max_bands
+    and (limits.trend is none or @trend is none or @trend == limits.trend)
+    and every band in @bands[1..] {
+      band.rows >= limits.min_rows and (if limits.max_rows is some(most) { band.rows <= most })
+    }
+    and every number in 2..@bands.size { follows(@bands[number - 1], @bands[number], @trend) }
+}
+
+spec fn follows(lower: Tally, upper: Tally, trend: Trend?) -> Bool {
+  // This has the sign of the upper rate less the lower.
+  change = upper.events * lower.rows - lower.events * upper.rows
+  match trend {
+    some(:rising) => change >= 0
+    some(:falling) => change <= 0
+    none => change == 0
+  }
+}
+
+// Says that each band's counts are those of the rows that the cut points put in it.
+pub spec fn Banding.describes(self, column: [F64], outcomes: [Bool]) -> Bool {
+  are_ascending(@cuts)
+    and @bands.size == @cuts.size + 2
+    and every number, band in @bands { band.counts(column, outcomes, @cuts, number, number + 1) }
+}
+
+// `groups` has a tally for each band of `fine_cuts`, and the plan merges the ordinary ones.
+pub fn banding_for(plan: Plan, fine_cuts: [F64], groups: [Tally], limits: Limits) -> Banding {
+  proved require groups.size == fine_cuts.size + 2 and are_ascending(fine_cuts)
+  proved require plan.is_complete(groups[1..], limits)
+  proved require limits.trend is none or limits.trend == plan.trend
+
+  claim result.meets(limits)
+  claim row_count(result.bands) == row_count(groups)
+  claim is_made_of(result, plan.spans, fine_cuts, groups[0])
+
+  spans = plan.spans
+  cuts = spans[..spans.size - 1].map(span => fine_cuts[span.end - 1])
+  is_flat = every at in 1..spans.size { plan.trend.allows(spans[at].tally, spans[at - 1].tally) }
+  Banding {
+    cuts,
+    bands: [groups[0]] + spans.map(span => span.tally),
+    trend: if is_flat { none } else { plan.trend },
+  }
+}
