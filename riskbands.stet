@@ -19,20 +19,21 @@ pub type Trend = limits.Trend
 // Why a call was refused. A refused call changes nothing.
 pub type Problem = lengths_differ | invalid_limits | too_few_rows | no_bands_fit | invalid_cuts
 
+// Says that the input is sound, and that its values would meet the limits as a single band.
+spec fn has_room_for_one_band(column: [F64], outcomes: [Bool], limits: Limits) -> Bool {
+  present = column.count(value => not value.is_nan())
+  column.size == outcomes.size
+    and limits.max_bands >= 1
+    and limits.fine_groups >= 1
+    and 1 <= limits.min_rows <= present <= (limits.max_rows else present)
+}
+
 // Finds the bands that best predict the outcomes, among those that meet the limits.
 export fn fit(column: [F64], outcomes: [Bool], limits: Limits) -> Banding fails Problem {
   claim if succeeds { result.describes(column, outcomes) }
   claim if succeeds { result.meets(limits) }
   claim if succeeds { row_count(result.bands) == column.size }
-
-  // Sound input is never refused if its values would fit in a single band.
-  spec present = column.count(value => not value.is_nan())
-  claim if column.size == outcomes.size
-      and limits.max_bands >= 1
-      and limits.fine_groups >= 1
-      and 1 <= limits.min_rows <= present <= (limits.max_rows else present) {
-    succeeds
-  }
+  claim if has_room_for_one_band(column, outcomes, limits) { succeeds }
 
   if column.size != outcomes.size { fail :lengths_differ }
   if not limits.are_valid() { fail :invalid_limits }
@@ -41,9 +42,9 @@ export fn fit(column: [F64], outcomes: [Bool], limits: Limits) -> Banding fails 
   fine = fine_cuts(column, limits.fine_groups)
   groups = tally_by_band(column, outcomes, fine)
   plan = best_plan(groups[1..], limits) else fail :no_bands_fit
-  bands = banding_for(plan, fine, groups, limits)
-  proof merging_keeps_counts(bands, plan, limits, fine, groups, column, outcomes)
-  bands
+  found = banding_for(plan, fine, groups, limits)
+  proof merging_keeps_counts(found, plan, limits, fine, groups, column, outcomes)
+  found
 }
 
 // Overwrites each value with the number of its band. A missing value, which is a NaN, becomes 0.
@@ -56,4 +57,37 @@ export fn recode(edit column: [F64], cuts: [F64]) fails Problem {
 
   if not are_ascending(cuts) { fail :invalid_cuts }
   for edit value in column { value = F64(band_number(cuts, value)) }
+}
+
+// Fits bands to the column, and then overwrites it with their numbers.
+export fn fit_and_recode(edit column: [F64], outcomes: [Bool], limits: Limits) -> Banding
+    fails Problem {
+  claim if fails { identical(column, old column) }
+  claim if succeeds {
+    result.meets(limits) and result.describes(old column, outcomes)
+  }
+
+  claim if succeeds { row_count(result.bands) == column.size }
+  claim if has_room_for_one_band(old column, outcomes, limits) { succeeds }
+
+  // These are about what the job finds in its column afterward, whatever the cut points are.
+  claim if succeeds {
+    every a in 0..column.size {
+      (column[a] == 0.0) == (old column)[a].is_nan() and every b in 0..column.size {
+        if (old column)[a] <= (old column)[b] { column[a] <= column[b] }
+      }
+    }
+  }
+
+  claim if succeeds {
+    every number, band in result.bands {
+      band.rows == range_list(0, column.size).count(row => column[row] == F64(number))
+        and band.events
+          == range_list(0, column.size).count(row => outcomes[row] and column[row] == F64(number))
+    }
+  }
+
+  found = fit(column, outcomes, limits)
+  recode(edit column, found.cuts)
+  found
 }

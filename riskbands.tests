@@ -105,3 +105,41 @@ test "the order of the rows makes no difference" (rows: List<(F64, Bool)>, spare
   expect fit(forward.map(row => row.0), forward.map(row => row.1), limits)
     == fit(backward.map(row => row.0), backward.map(row => row.1), limits)
 }
+
+test "a refused fit leaves the column as it was" {
+  var column = [4.0, 8.0]
+  expect fit_and_recode(edit column, [true, false], Limits { min_rows: 3 }) fails :too_few_rows
+  expect column == [4.0, 8.0]
+}
+
+// Few values, so that many rows tie.
+const odd_values = [nan, -infinity, -1.5, -0.0, 0.0, 5e-324, 1.0, 2.0, 3.0, 1e308, infinity]
+
+test "the recoded column bears out the report" (rows: List<(u8, Bool)>, spare: u8, trend: Trend?) {
+  before = rows.map(row => odd_values[Int(row.0) % odd_values.size])
+  outcomes = rows.map(row => row.1)
+  limits = Limits { min_rows: 1 + Int(spare % 3), fine_groups: 1 + Int(spare % 13), trend }
+  var column = copy before
+  if before.count(value => not value.is_nan()) < limits.min_rows {
+    expect fit_and_recode(edit column, outcomes, limits) fails :too_few_rows
+    return
+  }
+
+  found = fit_and_recode(edit column, outcomes, limits)
+  var recount = List.filled(found.bands.size, Tally {})
+  for row, value in before {
+    number = if value.is_nan() { 0 } else { 1 + found.cuts.count(cut => cut < value) }
+    expect column[row] == F64(number)
+    recount[number].rows += 1
+    recount[number].events += Int(outcomes[row])
+  }
+
+  expect found.bands == recount
+  expect recount[1..].all(band => band.rows >= limits.min_rows)
+  rates = recount[1..].map(band => F64(band.events) / F64(band.rows))
+  match found.trend {
+    some(:rising) => expect every at in 1..rates.size { rates[at - 1] < rates[at] }
+    some(:falling) => expect every at in 1..rates.size { rates[at - 1] > rates[at] }
+    none => expect rates.size == 1
+  }
+}
