@@ -8,6 +8,7 @@ package riskbands
 import "C"
 
 import (
+	"cmp"
 	_ "embed"
 	"fmt"
 	"runtime"
@@ -19,11 +20,25 @@ import (
 //go:embed lib/libriskbands.a
 var _ string
 
+// Fit finds the bands that best predict the outcomes, among those that meet the limits.
+func Fit(column []float64, outcomes []bool, limits Limits) (Banding, error) {
+	return fitBy(limits, func(heap *C.riskbands_Heap, limits *C.riskbands_Limits, result *fitResult) status {
+		return C.riskbands_try_fit(heap, lendFloats(column), lendBools(outcomes), limits, result)
+	})
+}
+
+// FitAndRecode is like Fit, and then overwrites each value with the number of its band.
+func FitAndRecode(column []float64, outcomes []bool, limits Limits) (Banding, error) {
+	return fitBy(limits, func(heap *C.riskbands_Heap, limits *C.riskbands_Limits, result *fitResult) status {
+		return C.riskbands_try_fit_and_recode(heap, lendColumn(column), lendBools(outcomes), limits, result)
+	})
+}
+
 // Recode overwrites each value with the number of its band. Band n holds the values that are
 // above cuts[n-2], up to and including cuts[n-1]. The first and last bands are open-ended.
 func Recode(column, cuts []float64) error {
 	var result C.riskbands_NothingOrProblem
-	return call(func(heap *C.riskbands_Heap) C.riskbands_TryStatus {
+	return call(func(heap *C.riskbands_Heap) status {
 		return C.riskbands_try_recode(heap, lendColumn(column), lendFloats(cuts), &result)
 	}, func() error {
 		if result.kind != C.riskbands_NothingOrProblem_ok {
@@ -33,8 +48,76 @@ func Recode(column, cuts []float64) error {
 	})
 }
 
+type (
+	status    = C.riskbands_TryStatus
+	fitResult = C.riskbands_BandingOrProblem
+)
+
+func fitBy(limits Limits, export func(*C.riskbands_Heap, *C.riskbands_Limits, *fitResult) status) (Banding, error) {
+	cLimits, err := limitsToC(limits)
+	if err != nil {
+		return Banding{}, err
+	}
+
+	var result fitResult
+	var banding Banding
+	err = call(func(heap *C.riskbands_Heap) status {
+		return export(heap, &cLimits, &result)
+	}, func() error {
+		if result.kind != C.riskbands_BandingOrProblem_ok {
+			return problemAt(unsafe.Pointer(&result.anon0))
+		}
+		banding = bandingFromC((*C.riskbands_Banding)(unsafe.Pointer(&result.anon0)))
+		return nil
+	})
+	return banding, err
+}
+
+var trends = map[Trend]C.riskbands_TrendOrNone{
+	NoTrend: {},
+	Rising:  {is_some: true, value: C.riskbands_Trend_rising},
+	Falling: {is_some: true, value: C.riskbands_Trend_falling},
+}
+
+func limitsToC(limits Limits) (C.riskbands_Limits, error) {
+	trend, isKnown := trends[limits.Trend]
+	if !isKnown {
+		return C.riskbands_Limits{}, ErrInvalidLimits
+	}
+	return C.riskbands_Limits{
+		min_rows:    C.int64_t(limits.MinRows),
+		max_rows:    C.riskbands_IntOrNone{is_some: limits.MaxRows != 0, value: C.int64_t(limits.MaxRows)},
+		max_bands:   C.int64_t(cmp.Or(limits.MaxBands, C.riskbands_default_max_bands)),
+		fine_groups: C.int64_t(cmp.Or(limits.FineGroups, C.riskbands_default_fine_groups)),
+		trend:       trend,
+	}, nil
+}
+
+func bandingFromC(found *C.riskbands_Banding) Banding {
+	var banding Banding
+	for _, cut := range unsafe.Slice(found.cuts.data, found.cuts.size) {
+		banding.Cuts = append(banding.Cuts, float64(cut))
+	}
+	for _, band := range unsafe.Slice(found.bands.data, found.bands.size) {
+		banding.Bands = append(banding.Bands, Band{Rows: int(band.rows), Events: int(band.events)})
+	}
+	switch {
+	case !bool(found.trend.is_some):
+		banding.Trend = NoTrend
+	case found.trend.value == C.riskbands_Trend_rising:
+		banding.Trend = Rising
+	default:
+		banding.Trend = Falling
+	}
+	return banding
+}
+
 var problems = map[C.riskbands_Problem]error{
-	C.riskbands_Problem_invalid_cuts: ErrInvalidCuts,
+	C.riskbands_Problem_lengths_differ: ErrLengthsDiffer,
+	C.riskbands_Problem_invalid_limits: ErrInvalidLimits,
+	C.riskbands_Problem_too_few_rows:   ErrTooFewRows,
+	C.riskbands_Problem_no_bands_fit:   ErrNoBandsFit,
+	C.riskbands_Problem_invalid_cuts:   ErrInvalidCuts,
 }
 
 // problemAt returns the error for the Problem in a result's union.
@@ -49,7 +132,7 @@ func problemAt(union unsafe.Pointer) error {
 
 // call runs an export with a heap of its own. If the export returns, call runs read, which has to
 // copy all that it keeps of the result, since the heap is then freed.
-func call(export func(*C.riskbands_Heap) C.riskbands_TryStatus, read func() error) error {
+func call(export func(*C.riskbands_Heap) status, read func() error) error {
 	// The reason for a stop is kept by the thread.
 	runtime.LockOSThread()
 	defer runtime.UnlockOSThread()
@@ -70,6 +153,13 @@ func call(export func(*C.riskbands_Heap) C.riskbands_TryStatus, read func() erro
 func lendFloats(values []float64) C.riskbands_F64Slice {
 	return C.riskbands_F64Slice{
 		data: (*C.double)(unsafe.SliceData(values)),
+		size: C.size_t(len(values)),
+	}
+}
+
+func lendBools(values []bool) C.riskbands_BoolSlice {
+	return C.riskbands_BoolSlice{
+		data: (*C.bool)(unsafe.SliceData(values)),
 		size: C.size_t(len(values)),
 	}
 }

@@ -5,13 +5,76 @@
 // call at once, as long as no column is used while it's being recoded.
 package riskbands
 
-import "errors"
+import (
+	"errors"
+	"fmt"
+)
 
 // MissingBand is the number of the band for missing values. Ordinary bands are numbered from 1.
 const MissingBand = 0
 
+// Trend says which way the outcome rate goes as the values grow.
+type Trend int
+
+const (
+	// NoTrend in Limits lets the data decide. In a Banding, it means that all the ordinary bands
+	// have the same rate.
+	NoTrend Trend = iota
+	Rising
+	Falling
+)
+
+func (trend Trend) String() string {
+	switch trend {
+	case NoTrend:
+		return "no trend"
+	case Rising:
+		return "rising"
+	case Falling:
+		return "falling"
+	}
+	return fmt.Sprintf("Trend(%d)", int(trend))
+}
+
+// Limits says what the ordinary bands have to be like. Only MinRows has to be set.
+type Limits struct {
+	MinRows  int // The fewest rows in a band, which is at least 1.
+	MaxRows  int // The most rows in a band. Zero means no limit.
+	MaxBands int // The most bands. Zero means 5.
+
+	// FineGroups is the most groups to form before merging. Zero means 100. More give finer cut
+	// points, but the time to merge them grows with the square of their number.
+	FineGroups int
+
+	Trend Trend
+}
+
+// Band counts the rows in a band, and how many of them had the outcome true.
+type Band struct {
+	Rows   int
+	Events int
+}
+
+// Rate returns the share of the band's rows that had the outcome true, or NaN if it has no rows.
+func (band Band) Rate() float64 {
+	return float64(band.Events) / float64(band.Rows)
+}
+
+// Banding is the result of a fit. It's plain data, which the job may store and use again later.
+type Banding struct {
+	Cuts  []float64 // The highest value of each ordinary band but the last.
+	Bands []Band    // Bands[n] is band number n, so Bands[MissingBand] comes first.
+	Trend Trend
+}
+
 // A call that returns one of these errors has changed nothing.
 var (
+	ErrLengthsDiffer = errors.New("riskbands: the column and the outcomes differ in length")
+	ErrInvalidLimits = errors.New("riskbands: MinRows must be at least 1 and at most MaxRows, " +
+		"no limit may be negative, and Trend must be one of the constants")
+	ErrTooFewRows = errors.New("riskbands: fewer than MinRows values are present")
+	ErrNoBandsFit = errors.New("riskbands: the fine groups can't be merged into bands within the limits; " +
+		"try raising MaxRows, MaxBands or FineGroups")
 	ErrInvalidCuts = errors.New("riskbands: the cut points must be strictly ascending numbers")
 )
 

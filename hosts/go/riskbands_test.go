@@ -4,6 +4,8 @@ import (
 	"errors"
 	"math"
 	"reflect"
+	"slices"
+	"sync"
 	"testing"
 )
 
@@ -38,4 +40,94 @@ func TestRefusedRecodeChangesNothing(t *testing.T) {
 	expectError(t, Recode(column, []float64{2, 1}), ErrInvalidCuts)
 	expectError(t, Recode(column, column[:2]), ErrStopped)
 	expectEqual(t, column, []float64{5, 6, 7})
+}
+
+// sample makes ten rows for each of the values 1, 2, 3 and so on, with that value's events.
+func sample(events ...int) (column []float64, outcomes []bool) {
+	for at, count := range events {
+		for row := range 10 {
+			column = append(column, float64(at+1))
+			outcomes = append(outcomes, row < count)
+		}
+	}
+	return column, outcomes
+}
+
+func TestFitAndRecode(t *testing.T) {
+	column := []float64{60, 5, nan, 120, 5, 30, 90}
+	outcomes := []bool{false, false, true, true, false, true, true}
+	banding, err := FitAndRecode(column, outcomes, Limits{MinRows: 2})
+	expectError(t, err, nil)
+	expectEqual(t, banding, Banding{
+		Cuts:  []float64{5, 60},
+		Bands: []Band{{1, 1}, {2, 0}, {2, 1}, {2, 2}},
+		Trend: Rising,
+	})
+	expectEqual(t, banding.Bands[2].Rate(), 0.5)
+	expectEqual(t, column, []float64{2, 1, MissingBand, 3, 1, 2, 3})
+}
+
+func TestEachLimitReachesTheLibrary(t *testing.T) {
+	column, outcomes := sample(10, 9, 6, 4, 2, 0)
+	before := slices.Clone(column)
+	for _, each := range []struct {
+		limits Limits
+		cuts   []float64
+		trend  Trend
+	}{
+		{Limits{MinRows: 1}, []float64{2, 3, 4, 5}, Falling},
+		{Limits{MinRows: 1, MaxBands: 6, Trend: Falling}, []float64{1, 2, 3, 4, 5}, Falling},
+		{Limits{MinRows: 11}, []float64{2, 4}, Falling},
+		{Limits{MinRows: 1, FineGroups: 2}, []float64{3}, Falling},
+		{Limits{MinRows: 1, Trend: Rising}, nil, NoTrend},
+	} {
+		banding, err := Fit(column, outcomes, each.limits)
+		expectError(t, err, nil)
+		expectEqual(t, banding.Cuts, each.cuts)
+		expectEqual(t, banding.Trend, each.trend)
+	}
+	expectEqual(t, column, before)
+}
+
+func TestRefusedFitChangesNothing(t *testing.T) {
+	column, outcomes := sample(1, 5)
+	before := slices.Clone(column)
+	for limits, want := range map[Limits]error{
+		{}:                           ErrInvalidLimits,
+		{MinRows: 1, MaxRows: -1}:    ErrInvalidLimits,
+		{MinRows: 1, MaxBands: -1}:   ErrInvalidLimits,
+		{MinRows: 1, FineGroups: -1}: ErrInvalidLimits,
+		{MinRows: 1, Trend: 3}:       ErrInvalidLimits,
+		{MinRows: 21}:                ErrTooFewRows,
+		{MinRows: 1, MaxRows: 9}:     ErrNoBandsFit,
+	} {
+		_, err := FitAndRecode(column, outcomes, limits)
+		expectError(t, err, want)
+	}
+	_, err := FitAndRecode(column, nil, Limits{MinRows: 1})
+	expectError(t, err, ErrLengthsDiffer)
+	_, err = FitAndRecode(nil, nil, Limits{MinRows: 1})
+	expectError(t, err, ErrTooFewRows)
+	expectEqual(t, column, before)
+}
+
+func TestGoroutinesMayCallAtOnce(t *testing.T) {
+	column, outcomes := sample(1, 4, 3, 8)
+	var group sync.WaitGroup
+	for range 16 {
+		group.Add(1)
+		go func() {
+			defer group.Done()
+			for range 200 {
+				banding, err := Fit(column, outcomes, Limits{MinRows: 1})
+				expectError(t, err, nil)
+				expectEqual(t, banding.Bands, []Band{{}, {10, 1}, {20, 7}, {10, 8}})
+
+				// A call that stops mustn't disturb the others.
+				own := []float64{1, 2}
+				expectError(t, Recode(own, own), ErrStopped)
+			}
+		}()
+	}
+	group.Wait()
 }
