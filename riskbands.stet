@@ -9,15 +9,25 @@ import ./cuts { are_ascending, band_number }
 import ./groups { fine_cuts }
 import ./limits
 import ./merge { best_plan }
+import ./stability
 import ./tally { row_count, tally_by_band }
 
 pub type Banding = banding.Banding
+pub type BandDrift = stability.BandDrift
+pub type Drift = stability.Drift
 pub type Limits = limits.Limits
 pub type Tally = tally.Tally
 pub type Trend = limits.Trend
 
 // Why a call was refused. A refused call changes nothing.
-pub type Problem = lengths_differ | invalid_limits | too_few_rows | no_bands_fit | invalid_cuts
+pub type Problem =
+  | lengths_differ
+  | invalid_limits
+  | too_few_rows
+  | no_bands_fit
+  | invalid_cuts
+  | invalid_counts
+  | no_later_rows
 
 // Says that the input is sound, and that its values would meet the limits as a single band.
 spec fn has_room_for_one_band(column: [F64], outcomes: [Bool], limits: Limits) -> Bool {
@@ -90,4 +100,33 @@ export fn fit_and_recode(edit column: [F64], outcomes: [Bool], limits: Limits) -
   found = fit(column, outcomes, limits)
   recode(edit column, found.cuts)
   found
+}
+
+// Compares a later column with the one that was fitted. `fitted_rows` has the number of rows that
+// each band had then, starting with the band for missing values.
+export fn drift(later: [F64], cuts: [F64], fitted_rows: [Int]) -> Drift fails Problem {
+  claim if succeeds { are_ascending(cuts) and result.describes(later, cuts) }
+  claim succeeds
+    == (are_ascending(cuts)
+      and fitted_rows.size == cuts.size + 2
+      and fitted_rows.all(rows => rows >= 0)
+      and 0 < fitted_rows.sum() <= Int.max_value()
+      and later.size > 0)
+
+  if not are_ascending(cuts) { fail :invalid_cuts }
+  total = total_of(fitted_rows) else fail :invalid_counts
+  if total == 0 or fitted_rows.size != cuts.size + 2 { fail :invalid_counts }
+  if later.is_empty() { fail :no_later_rows }
+  stability.measure(cuts, fitted_rows, total, later)
+}
+
+// Returns none if a count is negative, or the total is too large for an Int.
+fn total_of(counts: [Int]) -> Int? {
+  var total = 0
+  for count in counts {
+    if count < 0 { return none }
+    total = try total.checked_add(count)
+  }
+
+  total
 }

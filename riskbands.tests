@@ -143,3 +143,33 @@ test "the recoded column bears out the report" (rows: List<(u8, Bool)>, spare: u
     none => expect rates.size == 1
   }
 }
+
+test "drift is the population stability index, with missing values as a band" {
+  // The shares go from 0.1, 0.5 and 0.4 to 0.25, 0.25 and 0.5.
+  found = drift([nan, 10.0, 11.0, infinity], [10.0], [10, 50, 40])
+  expect found.bands.map(band => band.rows) == [1, 1, 2]
+  expect found.bands[0].contribution.is_near(0.137443609781, 1e-11)
+  expect found.index.is_near(0.333044760053, 1e-11)
+}
+
+test "a band that fills or empties gives a large but finite drift" {
+  // Each of the two adds (1 - 0.0001) * ln(1 / 0.0001).
+  expect drift([nan], [], [0, 7]).index.is_near(18.418838675878, 1e-11)
+}
+
+test "drift is zero for the same spread, and never negative" (column: List<F64>, other: List<F64>) {
+  fitted = column + [1.0]
+  found = fit(fitted, fitted.map(value => value > 0.0), Limits { min_rows: 1 })
+  rows = found.bands.map(band => Int(band.rows))
+  expect drift(fitted + fitted.reversed() + fitted, found.cuts, rows).index == 0.0
+
+  moved = drift(other + [2.0], found.cuts, rows)
+  expect moved.index.is_finite() and moved.bands.all(band => band.contribution >= 0.0)
+}
+
+test "drift says why it's refused" {
+  expect drift([], [1.0], [0, 5, 5]) fails :no_later_rows
+  expect drift([1.0], [nan], [0, 5, 5]) fails :invalid_cuts
+  bad: List<List<Int>> = [[], [5, 5], [0, 0, 0], [-1, 5, 5], [0, 1, Int.max_value()]]
+  expect drift([1.0], [1.0], bad[each(0..5)]) fails :invalid_counts
+}

@@ -48,6 +48,29 @@ func Recode(column, cuts []float64) error {
 	})
 }
 
+// MeasureDrift compares a later column with the one that the banding was fitted to. The column has
+// to hold values and not band numbers, so measure it before you recode it.
+func MeasureDrift(later []float64, banding Banding) (Drift, error) {
+	var counts []C.int64_t
+	for _, band := range banding.Bands {
+		counts = append(counts, C.int64_t(band.Rows))
+	}
+	fittedRows := C.riskbands_IntSlice{data: unsafe.SliceData(counts), size: C.size_t(len(counts))}
+
+	var result C.riskbands_DriftOrProblem
+	var drift Drift
+	err := call(func(heap *C.riskbands_Heap) status {
+		return C.riskbands_try_drift(heap, lendFloats(later), lendFloats(banding.Cuts), fittedRows, &result)
+	}, func() error {
+		if result.kind != C.riskbands_DriftOrProblem_ok {
+			return problemAt(unsafe.Pointer(&result.anon0))
+		}
+		drift = driftFromC((*C.riskbands_Drift)(unsafe.Pointer(&result.anon0)))
+		return nil
+	})
+	return drift, err
+}
+
 type (
 	status    = C.riskbands_TryStatus
 	fitResult = C.riskbands_BandingOrProblem
@@ -112,12 +135,22 @@ func bandingFromC(found *C.riskbands_Banding) Banding {
 	return banding
 }
 
+func driftFromC(found *C.riskbands_Drift) Drift {
+	drift := Drift{Index: float64(found.index)}
+	for _, band := range unsafe.Slice(found.bands.data, found.bands.size) {
+		drift.Bands = append(drift.Bands, BandDrift{Rows: int(band.rows), Contribution: float64(band.contribution)})
+	}
+	return drift
+}
+
 var problems = map[C.riskbands_Problem]error{
 	C.riskbands_Problem_lengths_differ: ErrLengthsDiffer,
 	C.riskbands_Problem_invalid_limits: ErrInvalidLimits,
 	C.riskbands_Problem_too_few_rows:   ErrTooFewRows,
 	C.riskbands_Problem_no_bands_fit:   ErrNoBandsFit,
 	C.riskbands_Problem_invalid_cuts:   ErrInvalidCuts,
+	C.riskbands_Problem_invalid_counts: ErrInvalidCounts,
+	C.riskbands_Problem_no_later_rows:  ErrNoLaterRows,
 }
 
 // problemAt returns the error for the Problem in a result's union.

@@ -67,6 +67,20 @@ type Banding struct {
 	Trend Trend
 }
 
+// Drift says how far a later column's spread over the bands is from that of the fitted one.
+type Drift struct {
+	// Index is the population stability index. By a common rule of thumb, under 0.1 is stable and
+	// over 0.25 calls for new bands.
+	Index float64
+	Bands []BandDrift // Bands[n] is for band number n.
+}
+
+// BandDrift is one band's part in a Drift.
+type BandDrift struct {
+	Rows         int     // How many of the later rows are in the band.
+	Contribution float64 // The contributions add up to the Index.
+}
+
 // A call that returns one of these errors has changed nothing.
 var (
 	ErrLengthsDiffer = errors.New("riskbands: the column and the outcomes differ in length")
@@ -75,7 +89,10 @@ var (
 	ErrTooFewRows = errors.New("riskbands: fewer than MinRows values are present")
 	ErrNoBandsFit = errors.New("riskbands: the fine groups can't be merged into bands within the limits; " +
 		"try raising MaxRows, MaxBands or FineGroups")
-	ErrInvalidCuts = errors.New("riskbands: the cut points must be strictly ascending numbers")
+	ErrInvalidCuts   = errors.New("riskbands: the cut points must be strictly ascending numbers")
+	ErrInvalidCounts = errors.New("riskbands: the banding needs a count for each band, " +
+		"with none negative and a total from 1 to math.MaxInt64")
+	ErrNoLaterRows = errors.New("riskbands: the later column is empty")
 )
 
 // ErrStopped means that the library couldn't finish a call, as when it runs out of memory or a

@@ -1,6 +1,7 @@
 package riskbands
 
 import (
+	"encoding/json"
 	"errors"
 	"math"
 	"reflect"
@@ -15,6 +16,13 @@ func expectEqual[T any](t *testing.T, got, want T) {
 	t.Helper()
 	if !reflect.DeepEqual(got, want) {
 		t.Errorf("got %+v, want %+v", got, want)
+	}
+}
+
+func expectNear(t *testing.T, got, want float64) {
+	t.Helper()
+	if !(math.Abs(got-want) <= 1e-12) {
+		t.Errorf("got %v, want %v", got, want)
 	}
 }
 
@@ -130,4 +138,33 @@ func TestGoroutinesMayCallAtOnce(t *testing.T) {
 		}()
 	}
 	group.Wait()
+}
+
+func TestDriftOfAStoredBanding(t *testing.T) {
+	column, outcomes := sample(1, 5)
+	fitted, err := Fit(column, outcomes, Limits{MinRows: 1})
+	expectError(t, err, nil)
+	stored, err := json.Marshal(fitted)
+	expectError(t, err, nil)
+	var banding Banding
+	expectError(t, json.Unmarshal(stored, &banding), nil)
+
+	drift, err := MeasureDrift(column, banding)
+	expectError(t, err, nil)
+	expectEqual(t, drift, Drift{Index: 0, Bands: []BandDrift{{0, 0}, {10, 0}, {10, 0}}})
+
+	drift, err = MeasureDrift([]float64{1, 2, 2, 9}, banding)
+	expectError(t, err, nil)
+	expectEqual(t, []int{drift.Bands[1].Rows, drift.Bands[2].Rows}, []int{1, 3})
+	expectNear(t, drift.Bands[1].Contribution, 0.25*math.Log(2))
+	expectNear(t, drift.Index, 0.25*math.Log(3))
+}
+
+func TestDriftRefusesBadInput(t *testing.T) {
+	_, err := MeasureDrift([]float64{1}, Banding{})
+	expectError(t, err, ErrInvalidCounts)
+	_, err = MeasureDrift([]float64{1}, Banding{Cuts: []float64{nan}})
+	expectError(t, err, ErrInvalidCuts)
+	_, err = MeasureDrift(nil, Banding{Bands: []Band{{}, {Rows: 1}}})
+	expectError(t, err, ErrNoLaterRows)
 }
