@@ -1,0 +1,81 @@
+package riskbands
+
+import (
+	"fmt"
+	"math"
+	"math/rand/v2"
+	"slices"
+	"testing"
+)
+
+// staircase makes distinct values below 1, of which 2% are missing. The outcome rate is 0.1 up to
+// 0.2, and then steps up at 0.2, 0.5 and 0.9.
+func staircase(rows int) (column []float64, outcomes []bool) {
+	random := rand.New(rand.NewPCG(3, 4))
+	column, outcomes = make([]float64, rows), make([]bool, rows)
+	for row := range rows {
+		column[row] = random.Float64()
+		step, _ := slices.BinarySearch([]float64{0.2, 0.5, 0.9}, column[row])
+		outcomes[row] = random.Float64() < 0.1+0.2*float64(step)
+		if random.IntN(50) == 0 {
+			column[row] = nan
+		}
+	}
+	return column, outcomes
+}
+
+func TestTenMillionRows(t *testing.T) {
+	const rows = 10_000_000
+	before, outcomes := staircase(rows)
+	column := slices.Clone(before)
+	banding, err := FitAndRecode(column, outcomes, Limits{MinRows: rows / 20, MaxBands: 4})
+	if err != nil {
+		t.Fatal(err)
+	}
+
+	// The fit finds the steps that were planted.
+	var rounded []float64
+	for _, cut := range banding.Cuts {
+		rounded = append(rounded, math.Round(cut*1000))
+	}
+	expectEqual(t, rounded, []float64{200, 500, 900})
+
+	recount := make([]Band, len(banding.Bands))
+	for row, value := range before {
+		number := MissingBand
+		if !math.IsNaN(value) {
+			below, _ := slices.BinarySearch(banding.Cuts, value)
+			number = below + 1
+		}
+		if column[row] != float64(number) {
+			t.Fatalf("row %d, which was %v, became %v and not %d", row, value, column[row], number)
+		}
+		recount[number].Rows++
+		if outcomes[row] {
+			recount[number].Events++
+		}
+	}
+	expectEqual(t, banding.Bands, recount)
+
+	drift, err := MeasureDrift(before, banding)
+	expectError(t, err, nil)
+	expectEqual(t, drift.Index, 0)
+}
+
+func BenchmarkFit(b *testing.B) {
+	for _, size := range []struct{ rows, groups, bands int }{
+		{1_000, 100, 5},
+		{10_000_000, 100, 5},
+		{100_000, 1_000, 10},
+	} {
+		b.Run(fmt.Sprintf("%+v", size), func(b *testing.B) {
+			column, outcomes := staircase(size.rows)
+			limits := Limits{MinRows: size.rows / 100, MaxBands: size.bands, FineGroups: size.groups}
+			for b.Loop() {
+				if _, err := Fit(column, outcomes, limits); err != nil {
+					b.Fatal(err)
+				}
+			}
+		})
+	}
+}
