@@ -51,6 +51,8 @@ fn best_with_trend(groups: [Tally], limits: Limits, trend: Trend) -> Plan? {
   var best: Plan? = none
   for done in 0..min(limits.max_bands, groups.size) {
     invariant round.is_sound(groups, limits) and round.trend == trend and round.band_count == done
+
+    // The best plan so far is always one that the caller could use.
     invariant if best is some(plan) { plan.is_complete(groups, limits) and plan.trend == trend }
     invariant if done == 0 { not round.frontiers[0].is_empty() }
     invariant if done > 0 and limits.allows_size(row_count(groups)) { best is not none }

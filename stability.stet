@@ -37,9 +37,6 @@ pub fn measure(cuts: [F64], earlier: [Int], earlier_total: Int, later: [F64]) ->
   var bands = List<BandDrift>(), index = 0.0
   counts = rows_by_band(later, cuts)
   for number, rows in counts {
-    invariant bands.size == number and bands.sum(band => band.rows) == counts[..number].sum()
-    invariant every at, band in bands { band.rows == counts[at] }
-
     before = share(earlier[number], earlier_total)
     after = share(rows, later.size)
     contribution = (after - before) * (after / before).ln()

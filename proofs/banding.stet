@@ -31,7 +31,6 @@ pub proof fn merging_keeps_counts(
 
   claim banding.describes(column, outcomes)
 
-  prove every at in 1..banding.cuts.size { banding.cuts[at - 1] < banding.cuts[at] }
   prove are_ascending(banding.cuts)
   prove every number, band in banding.bands {
     band.counts(column, outcomes, banding.cuts, number, number + 1)
