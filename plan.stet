@@ -48,7 +48,12 @@ pub fn Plan.allows_next(self, band: Tally) -> Bool {
 pub fn Plan.followed_by(self, span: Span) -> Plan {
   require span.tally.rows > 0, @score <= rate_scale * Size.largest()
 
-  Plan { trend: @trend, spans: @spans + [span], score: @score + score(span.tally) }
+  // A round can keep a plan for every pair of groups, so spare capacity would add up.
+  var spans = List<Span>()
+  spans.reserve(@spans.size + 1)
+  spans.extend(@spans)
+  spans.push(span)
+  Plan { trend: @trend, spans, score: @score + score(span.tally) }
 }
 
 // On a tie the plan with fewer bands wins, as it's easier to explain.
