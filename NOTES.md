@@ -15,3 +15,14 @@ SPEC.md is silent on these. Each line says what the library does until the owner
 5. The counts reported for a band are those of the rows that get its number, and they add up exactly to the number of rows.
 6. A call that's refused leaves my column as it was.
 7. Drift counts every later row once, and is zero when the rows are spread as they were.
+
+## Other rules
+- The limits and the trend apply only to ordinary bands. Band 0 is always reported, even if it's empty.
+- A fit is refused if fewer values are present than the minimum size, as in an empty or wholly missing column.
+- Neighboring bands only have the same rate if the maximum size forces a split. If all have the same rate, the result has no trend.
+- If two bandings score the same, the one with fewer bands wins, and then the rising one.
+- A cut point is always a value from the column, and the order of the rows makes no difference.
+- Bands only end where fine groups do. So a tight maximum size can be refused although finer groups would meet it, and the error suggests more of them. If there are no more distinct values than `FineGroups`, each has its own group.
+- Infinities are ordinary values, and -0 equals 0. If -infinity gets a band of its own then it's a cut point, which Go's JSON encoder refuses to write.
+- Later values outside the fitted range go in the first or last ordinary band.
+- In the drift index, a band's share counts as at least 0.0001, so an empty band gives a finite index. An empty later column is refused.
