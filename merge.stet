@@ -2,7 +2,7 @@
 //
 // Each round adds one band to the plans of the round before. Whether a band may be added depends on
 // the rate of the plan's last band, so one best plan for each end isn't enough. Instead each end
-// has a frontier: the plans that no other beats on both score and room left for the next rate.
+// has a frontier: the plans that no other beats on both error and room left for the next rate.
 // With g groups and b bands, that takes about b * g^2 * log g steps.
 
 import ./limits { Limits, Trend }
@@ -10,7 +10,7 @@ import ./plan { Plan, Span }
 import ./tally { Tally, event_count, row_count }
 
 // `frontiers[end]` has the plans that merge `groups[..end]` into `band_count` bands. Along a
-// frontier, the scores rise and the last bands' rates follow the trend.
+// frontier, the errors fall and the last bands' rates follow the trend.
 type Round { trend: Trend, band_count: Int, frontiers: List<List<Plan>> }
 
 spec fn Round.is_sound(self, groups: [Tally], limits: Limits) -> Bool {
@@ -46,7 +46,7 @@ fn best_with_trend(groups: [Tally], limits: Limits, trend: Trend) -> Plan? {
   claim if limits.max_bands >= 1 and limits.allows_size(row_count(groups)) { result is not none }
 
   var round = Round { trend, band_count: 0, frontiers: List.filled(groups.size + 1, List<Plan>()) }
-  round.frontiers[0].push(Plan { trend })
+  round.frontiers[0].push(Plan(trend))
 
   var best: Plan? = none
   for done in 0..min(limits.max_bands, groups.size) {
@@ -96,7 +96,7 @@ fn Round.next_frontier(self, end: Size, groups: [Tally], limits: Limits) -> List
     tally = Tally { rows: tally.rows + group.rows, events: tally.events + group.events }
     if not limits.allows_size(tally.rows) { continue }
 
-    // The plans that this band may follow come first, and the last of them scores highest.
+    // The plans that this band may follow come first, and the last of them has the least error.
     earlier = @frontiers[start]
     usable = earlier.partition_point(plan => plan.allows_next(tally))
     if usable > 0 {

@@ -3,6 +3,11 @@ import random
 // Makes groups of ten rows each.
 fn tens(events: [Size]) -> List<Tally> { events.map(count => Tally { rows: 10, events: count }) }
 
+// Makes a group for each pair of rows and events, with both multiplied by `scale`.
+fn tallies(counts: [(Int, Int)], scale: Int) -> List<Tally> {
+  counts.map(((rows, events)) => Tally { rows: rows * scale, events: events * scale })
+}
+
 fn ends(groups: [Tally], limits: Limits) -> List<Size>? {
   best_plan(groups, limits).map(plan => plan.spans.map(span => span.end))
 }
@@ -36,6 +41,22 @@ test "equal rates are only split to meet the maximum size" {
 
 test "a rising trend wins a tie" {
   expect best_plan(tens([1, 9, 1]), any_size)?.trend == :rising
+}
+
+test "a tie between errors that fixed point can't hold goes to fewer bands, and then to rising" {
+  scale = each(1, 7, 1_000_003, 1 << 49)
+
+  // Three falling bands and two rising ones both have an error of 8/3, times the scale.
+  expect ends(tallies([(3, 2), (3, 0), (5, 4), (1, 0)], scale), any_size) == [2, 4]
+
+  // A falling cut after the first group and a rising cut after the second both have one of 20.
+  expect ends(tallies([(10, 10), (20, 0), (60, 40)], scale), any_size) == [2, 3]
+}
+
+test "a gain that's too small for fixed point still earns a band" {
+  rows = 1 << 50
+  expect ends(tallies([(rows, rows - 1), (rows + 1, rows)], 1), any_size) == [1, 2]
+  expect ends(tallies([(rows + 1, 1), (rows, 1)], 1), any_size) == [1, 2]
 }
 
 test "a worse start is kept if it leaves room for the next band" {

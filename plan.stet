@@ -1,15 +1,20 @@
 // A plan merges the first fine groups, or all of them, into bands.
 
+import ./errors { Estimate, compare_errors }
 import ./limits { Limits, Trend }
 import ./tally { Tally, event_count, row_count }
 
 // A band that's made of `groups[start..end]`.
 pub data Span { start: Size, end: Size, tally: Tally }
 
-// The score is the sum of the bands' scores.
-pub data Plan { trend: Trend, spans: List<Span> = [], score: i128 = 0 }
+// The estimate is of the bands' squared error.
+pub type Plan { pub readonly trend: Trend, pub readonly spans: List<Span>, estimate: Estimate }
+  claim every span in @spans { span.tally.rows > 0 }
+  claim rows_in(@spans) <= Size.largest() and @estimate.is_for_rows(rows_in(@spans))
 
-const rate_scale: i128 = 1 << 64
+pub fn Plan.new(trend: Trend) -> Plan { Plan { trend, spans: [], estimate: Estimate {} } }
+
+pub spec fn rows_in(spans: [Span]) -> Int { spans.sum(span => span.tally.rows) }
 
 pub spec fn Span.adds_up(self, groups: [Tally]) -> Bool {
   @start < @end <= groups.size
@@ -20,8 +25,7 @@ pub spec fn Span.adds_up(self, groups: [Tally]) -> Bool {
 // Says that the plan's bands cover `groups[..end]` in order, and meet the sizes and the trend.
 pub spec fn Plan.covers(self, groups: [Tally], end: Int, limits: Limits) -> Bool {
   0 <= end <= groups.size
-    and @spans.sum(span => span.tally.rows) == row_count(groups[..end])
-    and 0 <= @score <= rate_scale * row_count(groups[..end])
+    and rows_in(@spans) == row_count(groups[..end])
     and end == (if @spans.is_empty() { 0 } else { @spans[@spans.size - 1].end })
     and every at, span in @spans {
       span.adds_up(groups)
@@ -46,30 +50,39 @@ pub fn Plan.allows_next(self, band: Tally) -> Bool {
 }
 
 pub fn Plan.followed_by(self, span: Span) -> Plan {
-  require span.tally.rows > 0, @score <= rate_scale * Size.largest()
+  proved require span.tally.rows > 0 and rows_in(@spans) + span.tally.rows <= Size.largest()
 
   // A round can keep a plan for every pair of groups, so spare capacity would add up.
   var spans = List<Span>()
   spans.reserve(@spans.size + 1)
   spans.extend(@spans)
   spans.push(span)
-  Plan { trend: @trend, spans, score: @score + score(span.tally) }
+  Plan { trend: @trend, spans, estimate: @estimate.with_band(span.tally) }
 }
 
-// On a tie the plan with fewer bands wins, as it's easier to explain.
+// The lower error wins. On a tie the plan with fewer bands does, as it's easier to explain.
 pub fn Plan.beats(self, best: Plan?) -> Bool {
   other = best else return true
-  @score > other.score or (@score == other.score and @spans.size < other.spans.size)
+  if @estimate.high < other.estimate.low { return true }
+  if other.estimate.high < @estimate.low { return false }
+
+  order = compare_errors(@pooled_bands(), other.pooled_bands())
+  order < 0 or (order == 0 and @spans.size < other.spans.size)
 }
 
-// Returns the band's events times its rate. The higher the sum of this over the bands, the lower
-// the squared error of predicting each outcome by its band's rate. The rate is in fixed point, so
-// that splitting a band into two with the same rate gains exactly nothing.
-fn score(band: Tally) -> i128 {
-  require band.rows > 0
+// Joins neighbors that have the same rate, which leaves the error as it is. Most ties are between
+// plans that only differ in such splits, and those then need no arithmetic.
+fn Plan.pooled_bands(self) -> List<Tally> {
+  var bands = List<Tally>()
+  for at, span in @spans {
+    invariant row_count(bands) == rows_in(@spans[..at])
 
-  claim 0 <= result <= rate_scale * band.rows
+    if edit bands.last() is some(last) and last.has_same_rate(span.tally) {
+      last = Tally { rows: last.rows + span.tally.rows, events: last.events + span.tally.events }
+    } else {
+      bands.push(span.tally)
+    }
+  }
 
-  rate = rate_scale * band.events / band.rows
-  rate * band.events
+  bands
 }

@@ -12,6 +12,10 @@ pub fn Tally.has_rate_at_most(self, other: Tally) -> Bool {
   i128(@events) * other.rows <= i128(other.events) * @rows
 }
 
+pub fn Tally.has_same_rate(self, other: Tally) -> Bool {
+  i128(@events) * other.rows == i128(other.events) * @rows
+}
+
 pub spec fn row_count(tallies: [Tally]) -> Int { tallies.sum(tally => tally.rows) }
 pub spec fn event_count(tallies: [Tally]) -> Int { tallies.sum(tally => tally.events) }
 

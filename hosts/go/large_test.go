@@ -62,6 +62,31 @@ func TestTenMillionRows(t *testing.T) {
 	expectEqual(t, drift.Index, 0)
 }
 
+// In each of these, most plans tie with another, so the search has to compare them exactly.
+func BenchmarkTies(b *testing.B) {
+	const groups, rowsEach = 400, 400
+	for name, events := range map[string]func(group int) int{
+		"no events":   func(int) int { return 0 },
+		"one rate":    func(int) int { return 133 },
+		"ten steps":   func(group int) int { return 7 + group/40*31 },
+		"even slope":  func(group int) int { return group },
+		"alternating": func(group int) int { return 100 + group%2*33 },
+	} {
+		b.Run(name, func(b *testing.B) {
+			column, outcomes := make([]float64, groups*rowsEach), make([]bool, groups*rowsEach)
+			for row := range column {
+				column[row] = float64(row / rowsEach)
+				outcomes[row] = row%rowsEach < events(row/rowsEach)
+			}
+			for b.Loop() {
+				if _, err := Fit(column, outcomes, Limits{MinRows: 1, MaxBands: 20, FineGroups: groups}); err != nil {
+					b.Fatal(err)
+				}
+			}
+		})
+	}
+}
+
 func BenchmarkFit(b *testing.B) {
 	for _, size := range []struct{ rows, groups, bands int }{
 		{1_000, 100, 5},
