@@ -92,13 +92,22 @@ fn cut_by(groups: [Tally], bits: Int) -> List<Tally> {
   bands
 }
 
+fn rates_of(bands: [Tally]) -> List<Int> {
+  bands.map(band => band.events * (common_multiple / band.rows))
+}
+
 fn is_acceptable(bands: [Tally], limits: Limits) -> Bool {
-  rates = bands.map(band => band.events * (common_multiple / band.rows))
+  rates = rates_of(bands)
   rises = rates.is_sorted() and limits.trend != :falling
   falls = rates.reversed().is_sorted() and limits.trend != :rising
   (rises or falls)
     and bands.size <= limits.max_bands
     and bands.all(band => limits.min_rows <= band.rows <= (limits.max_rows else band.rows))
+}
+
+// The lowest rank is the best: the least error, then the fewest bands, and then no fall in rate.
+fn rank(bands: [Tally]) -> (Int, Int, Bool) {
+  (squared_error(bands), bands.size, not rates_of(bands).is_sorted())
 }
 
 fn expect_the_best(groups: [Tally], limits: Limits) {
@@ -110,7 +119,7 @@ fn expect_the_best(groups: [Tally], limits: Limits) {
 
   bands = found else return
   expect acceptable.has(bands)
-  expect squared_error(bands) == acceptable.map(other => squared_error(other)).min()
+  expect rank(bands) == acceptable.map(other => rank(other)).min()
 }
 
 test "no other way to cut the groups is better" (seed: u64, trend: Trend?) {

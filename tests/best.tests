@@ -1,0 +1,171 @@
+// Compares `fit` with a model that tries every set of cut points on the rows themselves. The model
+// shares no code with the search, and its arithmetic is exact.
+
+import big
+import random
+import ../groups { fine_cuts }
+import ../riskbands { Banding, Limits, Tally, Trend, fit }
+
+data Row { value: F64, is_event: Bool }
+
+// Makes rows with the values 1, 2, 3 and so on, from each value's numbers of rows and events.
+fn rows_for(counts: [(Int, Int)]) -> List<Row> {
+  var rows = List<Row>()
+  for at, (size, events) in counts {
+    for row in 0..size {
+      rows.push(Row { value: F64(at + 1), is_event: row < events })
+    }
+  }
+
+  rows
+}
+
+fn fit_rows(rows: [Row], limits: Limits) -> Banding {
+  fit(rows.map(row => row.value), rows.map(row => row.is_event), limits)
+}
+
+fn banding_by(rows: [Row], cuts: [F64]) -> Banding {
+  var bands = List.filled(cuts.size + 2, Tally {})
+  for row in rows {
+    number = if row.value.is_nan() { 0 } else { 1 + cuts.count(cut => cut < row.value) }
+    bands[number].rows += 1
+    bands[number].events += Int(row.is_event)
+  }
+
+  Banding { cuts, bands, trend: none }
+}
+
+// Returns the banding with its trend filled in, or none if it breaks a limit.
+fn within(limits: Limits, banding: Banding) -> Banding? {
+  bands = banding.bands[1..]
+  if bands.size > limits.max_bands { return none }
+  if not bands.all(band => limits.min_rows <= band.rows <= (limits.max_rows else band.rows)) {
+    return none
+  }
+
+  // These counts are small enough for floats to put their rates in order.
+  rates = bands.map(band => F64(band.events) / F64(band.rows))
+  if rates.min() == rates.max() { return banding }
+  if rates.is_sorted() and limits.trend != :falling { return Banding { ..banding, trend: :rising } }
+  if rates.reversed().is_sorted() and limits.trend != :rising {
+    return Banding { ..banding, trend: :falling }
+  }
+
+  none
+}
+
+data Fraction { top: big.Integer, bottom: big.Integer }
+
+// Adds up (outcome - rate)^2 over the rows in ordinary bands.
+fn squared_error(banding: Banding) -> Fraction {
+  var sum = Fraction { top: big.Integer.from_int(0), bottom: big.Integer.from_int(1) }
+  for band in banding.bands[1..] {
+    others = band.rows - band.events
+    top = band.events * others.pow(2) + others * band.events.pow(2)
+    bottom = band.rows.pow(2)
+    sum = Fraction {
+      top: sum.top.mul_int(bottom).add(sum.bottom.mul_int(top)),
+      bottom: sum.bottom.mul_int(bottom),
+    }
+  }
+
+  sum
+}
+
+// The lower error is better, then the fewer bands, and then the trend that isn't falling.
+fn is_better(a: Banding, b: Banding) -> Bool {
+  (x, y) = (squared_error(a), squared_error(b))
+  order = x.top.mul(y.bottom).compare(y.top.mul(x.bottom))
+  (order, a.bands.size, a.trend == :falling) < (0, b.bands.size, b.trend == :falling)
+}
+
+// Returns the values at which a band may end.
+fn possible_cuts(rows: [Row], limits: Limits) -> List<F64> {
+  column = rows.map(row => row.value)
+  var values = column.filter(value => not value.is_nan()).sorted()
+  values.dedup()
+  if values.size > limits.fine_groups { return fine_cuts(column, limits.fine_groups) }
+  copy values[..values.size - 1]
+}
+
+fn expect_the_best(rows: [Row], limits: Limits) {
+  var choices: List<List<F64>> = [[]]
+  for cut in possible_cuts(rows, limits) { choices += choices.map(cuts => cuts + [cut]) }
+  allowed = choices.filter_map(cuts => within(limits, banding_by(rows, cuts)))
+  if allowed.is_empty() {
+    expect fit_rows(rows, limits) fails :no_bands_fit
+    return
+  }
+
+  found = fit_rows(rows, limits)
+  expect allowed.has(found)
+  expect allowed.filter(other => is_better(other, found)) == []
+}
+
+test "two rising bands win a tie with three falling ones" {
+  rows = rows_for([(3, 2), (3, 0), (5, 4), (1, 0)])
+  found = fit_rows(rows, Limits { min_rows: 1 })
+  expect found.cuts == [2.0] and found.trend == :rising
+  expect fit_rows(rows, Limits { min_rows: 1, trend: :falling }).cuts == [1.0, 3.0]
+}
+
+test "a rising cut wins a tie with a falling one, whichever end it's at" {
+  counts: List<(Int, Int)> = [(10, 10), (20, 0), (60, 40)]
+  found = fit_rows(rows_for(counts), Limits { min_rows: 1 })
+  expect found.cuts == [2.0] and found.trend == :rising
+
+  mirrored = fit_rows(rows_for(counts.reversed()), Limits { min_rows: 1 })
+  expect mirrored.cuts == [2.0] and mirrored.trend == :rising
+}
+
+// Random columns seldom tie, but many of these do.
+test "the fit is the best for every column of three values with up to six rows each" {
+  var counts = List<(Int, Int)>()
+  for size in 1..=6 {
+    for events in 0..=size { counts.push((size, events)) }
+  }
+
+  for first in counts {
+    for second in counts {
+      for third in counts {
+        expect_the_best(rows_for([first, second, third]), Limits { min_rows: 1 })
+      }
+    }
+  }
+}
+
+test "the fit is the best for columns of up to 1,000 rows, in any order" (
+  seed: u64,
+  trend: Trend?,
+) {
+  var rng = random.new(seed)
+  value_count = 1 + rng.below(12)
+  most_each = [3, 12, 80][rng.below(3)]
+  var rows = rows_for(List.filled_by(value_count, _ => {
+    size = 1 + rng.below(most_each)
+    (size, rng.below(size + 1))
+  }))
+
+  present = rows.size
+  for _ in 0..rng.below(40) {
+    rows.push(Row { value: F64.nan(), is_event: rng.below(2) == 0 })
+  }
+
+  rng.shuffle(edit rows)
+
+  min_rows = 1 + rng.below(1 + present / 4)
+  limits = Limits {
+    min_rows,
+    max_rows: if rng.below(2) == 0 { none } else { min_rows + rng.below(present) },
+    max_bands: 1 + rng.below(8),
+    fine_groups: 4 + rng.below(6),
+    trend,
+  }
+
+  expect_the_best(rows, limits)
+
+  // Where several bandings are the best, the order of the rows doesn't choose among them.
+  found = fit_rows(rows, limits) catch _ { return }
+  rng.shuffle(edit rows)
+  expect fit_rows(rows, limits) == found
+}
