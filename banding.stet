@@ -36,6 +36,11 @@ spec fn follows(lower: Tally, upper: Tally, trend: Trend?) -> Bool {
   }
 }
 
+// Says that all the ordinary bands have the same rate.
+pub spec fn Banding.is_flat(self) -> Bool {
+  every number in 2..@bands.size { follows(@bands[number - 1], @bands[number], none) }
+}
+
 // Says that each band's counts are those of the rows that the cut points put in it.
 pub spec fn Banding.describes(self, column: [F64], outcomes: [Bool]) -> Bool {
   are_ascending(@cuts)
@@ -50,6 +55,8 @@ pub fn banding_for(plan: Plan, fine_cuts: [F64], groups: [Tally], limits: Limits
   proved require limits.trend is none or limits.trend == plan.trend
 
   claim result.meets(limits)
+  claim (result.trend is none) == result.is_flat()
+  claim every cut in result.cuts { fine_cuts.has(cut) }
   claim row_count(result.bands) == row_count(groups)
   claim is_made_of(result, plan.spans, fine_cuts, groups[0])
 

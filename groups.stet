@@ -8,6 +8,7 @@ pub fn fine_cuts(column: [F64], max_groups: Int) -> List<F64> {
   require max_groups >= 1
 
   claim are_ascending(result) and result.size < max_groups
+  claim every cut in result { column.has(cut) }
 
   var values = column.filter(value => not value.is_nan())
   values.sort()
@@ -16,6 +17,7 @@ pub fn fine_cuts(column: [F64], max_groups: Int) -> List<F64> {
   var cuts = List<F64>()
   for position in positions {
     invariant are_ascending(cuts)
+    invariant every cut in cuts { column.has(cut) }
 
     if position == 0 or position == values.size { continue }
 

@@ -43,6 +43,11 @@ export fn fit(column: [F64], outcomes: [Bool], limits: Limits) -> Banding fails 
   claim if succeeds { result.describes(column, outcomes) }
   claim if succeeds { result.meets(limits) }
   claim if succeeds { row_count(result.bands) == column.size }
+  claim if succeeds { (result.trend is none) == result.is_flat() }
+  claim if succeeds {
+    every cut in result.cuts { column.has(cut) }
+  }
+
   claim if has_room_for_one_band(column, outcomes, limits) { succeeds }
 
   if column.size != outcomes.size { fail :lengths_differ }
