@@ -29,6 +29,18 @@ pub type Problem =
   | invalid_counts
   | no_later_rows
 
+// Returns the first thing that's wrong with a fit's input, if anything is.
+spec fn input_problem(column: [F64], outcomes: [Bool], limits: Limits) -> Problem? {
+  if column.size != outcomes.size { return :lengths_differ }
+  if limits.min_rows < 1 or limits.max_bands < 1 or limits.fine_groups < 1 {
+    return :invalid_limits
+  }
+
+  if limits.max_rows is some(most) and most < limits.min_rows { return :invalid_limits }
+  if column.count(value => not value.is_nan()) < limits.min_rows { return :too_few_rows }
+  none
+}
+
 // Says that the input is sound, and that its values would meet the limits as a single band.
 spec fn has_room_for_one_band(column: [F64], outcomes: [Bool], limits: Limits) -> Bool {
   present = column.count(value => not value.is_nan())
@@ -49,6 +61,11 @@ export fn fit(column: [F64], outcomes: [Bool], limits: Limits) -> Banding fails 
   }
 
   claim if has_room_for_one_band(column, outcomes, limits) { succeeds }
+  claim if input_problem(column, outcomes, limits) is some(problem) {
+    fails problem
+  } else {
+    succeeds or fails :no_bands_fit
+  }
 
   if column.size != outcomes.size { fail :lengths_differ }
   if not limits.are_valid() { fail :invalid_limits }
@@ -78,6 +95,16 @@ export fn recode(edit column: [F64], cuts: [F64]) fails Problem {
 export fn fit_and_recode(edit column: [F64], outcomes: [Bool], limits: Limits) -> Banding
     fails Problem {
   claim if fails { identical(column, old column) }
+
+  // It ends just as `fit` does, so all that's claimed there holds here too.
+  claim if fit(old column, outcomes, limits) returns found { succeeds and identical(result, found) }
+  claim if fit(old column, outcomes, limits) fails problem { fails problem }
+  claim if succeeds {
+    every row in 0..column.size {
+      column[row] == F64(band_number(result.cuts, (old column)[row]))
+    }
+  }
+
   claim if succeeds {
     result.meets(limits) and result.describes(old column, outcomes)
   }
