@@ -138,6 +138,8 @@ export fn fit_and_recode(edit column: [F64], outcomes: [Bool], limits: Limits) -
 // each band had then, starting with the band for missing values.
 export fn drift(later: [F64], cuts: [F64], fitted_rows: [Int]) -> Drift fails Problem {
   claim if succeeds { are_ascending(cuts) and result.describes(later, cuts) }
+  claim if succeeds { result.is_index_against(fitted_rows, later.size) }
+  claim if succeeds and result.has_spread_of(fitted_rows) { result.index == 0.0 }
   claim succeeds
     == (are_ascending(cuts)
       and fitted_rows.size == cuts.size + 2

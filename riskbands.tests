@@ -167,6 +167,27 @@ test "drift is zero for the same spread, and never negative" (column: List<F64>,
   expect moved.index.is_finite() and moved.bands.all(band => band.contribution >= 0.0)
 }
 
+test "drift is zero for the same spread, even with counts that a float can't hold" {
+  scale = (1 << 53) + each(0..8)
+  expect drift([1.0, 2.0, 2.0], [1.0], [0, scale, 2 * scale]).index == 0.0
+  expect drift([1.0, 1.0, 2.0, 2.0, 2.0], [1.0], [0, 2 * scale, 3 * scale]).index == 0.0
+}
+
+test "any other spread has a positive drift, which is what the formula gives" {
+  earlier = [each(0..4), each(0..4), each(1..4)]
+  later = [each(0..4), each(1..4), each(0..4)]
+  column = List.filled(later[0], nan) + List.filled(later[1], 1.0) + List.filled(later[2], 2.0)
+  found = drift(column, [1.0], earlier)
+  for number, band in found.bands {
+    before = max(F64(earlier[number]) / F64(earlier.sum()), 0.0001)
+    after = max(F64(later[number]) / F64(later.sum()), 0.0001)
+    expect band.contribution.is_near((after - before) * (after.ln() - before.ln()), 1e-12)
+  }
+
+  is_same = every at in 0..3 { earlier[at] * later.sum() == later[at] * earlier.sum() }
+  expect (found.index > 0.0) == not is_same
+}
+
 test "drift says why it's refused" {
   expect drift([], [1.0], [0, 5, 5]) fails :no_later_rows
   expect drift([1.0], [nan], [0, 5, 5]) fails :invalid_cuts

@@ -28,23 +28,63 @@ pub spec fn Drift.describes(self, later: [F64], cuts: [F64]) -> Bool {
     }
 }
 
+// Says that each band has exactly the share of the rows that it had earlier.
+pub spec fn Drift.has_spread_of(self, earlier: [Int]) -> Bool {
+  @bands.size == earlier.size and every number, band in @bands {
+    band.rows * earlier.sum() == earlier[number] * @bands.sum(each => each.rows)
+  }
+}
+
+// Says that each band's contribution comes from its own two shares, and that the index is their
+// sum.
+pub spec fn Drift.is_index_against(self, earlier: [Int], later_total: Size) -> Bool {
+  identical(@index, @bands.sum(band => band.contribution))
+    and @bands.size == earlier.size
+    and 0 < earlier.sum() <= Int.max_value()
+    and every number, band in @bands {
+      identical(
+        band.contribution,
+        contribution_of(earlier[number], earlier.sum(), band.rows, later_total),
+      )
+    }
+}
+
 // `earlier` has the number of rows that each band had, and they add up to `earlier_total`.
 pub fn measure(cuts: [F64], earlier: [Int], earlier_total: Int, later: [F64]) -> Drift {
   require earlier.size == cuts.size + 2, earlier_total > 0, not later.is_empty()
+  proved require earlier_total == earlier.sum()
 
-  claim result.describes(later, cuts)
+  claim result.describes(later, cuts) and result.is_index_against(earlier, later.size)
+  claim if result.has_spread_of(earlier) { result.index == 0.0 }
 
   var bands = List<BandDrift>(), index = 0.0
   counts = rows_by_band(later, cuts)
   for number, rows in counts {
-    before = share(earlier[number], earlier_total)
-    after = share(rows, later.size)
-    contribution = (after - before) * (after / before).ln()
+    invariant index == 0.0
+      or any done in 0..number { counts[done] * earlier_total != earlier[done] * later.size }
+
+    contribution = contribution_of(earlier[number], earlier_total, rows, later.size)
     bands.push(BandDrift { rows, contribution })
     index += contribution
   }
 
   Drift { index, bands }
+}
+
+fn contribution_of(earlier: Int, earlier_total: Int, later: Int, later_total: Int) -> F64 {
+  claim if later * earlier_total == earlier * later_total { result == 0.0 }
+
+  // A band's contribution can't hide another's, or spoil the sum.
+  tested claim if 0 <= earlier <= earlier_total and 0 <= later <= later_total {
+    result.is_finite() and result >= 0.0
+  }
+
+  // Equal shares of large counts can round to different floats.
+  if i128(earlier) * later_total == i128(later) * earlier_total { return 0.0 }
+
+  before = share(earlier, earlier_total)
+  after = share(later, later_total)
+  (after - before) * (after / before).ln()
 }
 
 fn rows_by_band(column: [F64], cuts: [F64]) -> List<Size> {
