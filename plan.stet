@@ -1,6 +1,8 @@
 // A plan merges the first fine groups, or all of them, into bands.
 
-import ./errors { Estimate, compare_errors }
+import ./errors {
+  Estimate, compare_errors, estimates_compare, joining_keeps_error, squared_error, total_error,
+}
 import ./limits { Limits, Trend }
 import ./tally { Tally, event_count, row_count }
 
@@ -11,10 +13,13 @@ pub data Span { start: Size, end: Size, tally: Tally }
 pub type Plan { pub readonly trend: Trend, pub readonly spans: List<Span>, estimate: Estimate }
   claim every span in @spans { span.tally.rows > 0 }
   claim rows_in(@spans) <= Size.largest() and @estimate.is_for_rows(rows_in(@spans))
+  claim @estimate.holds(error_of(@spans))
 
 pub fn Plan.new(trend: Trend) -> Plan { Plan { trend, spans: [], estimate: Estimate {} } }
 
 pub spec fn rows_in(spans: [Span]) -> Int { spans.sum(span => span.tally.rows) }
+
+pub spec fn error_of(spans: [Span]) -> Int { spans.sum(span => squared_error(span.tally)) }
 
 pub spec fn Span.adds_up(self, groups: [Tally]) -> Bool {
   @start < @end <= groups.size
@@ -60,11 +65,18 @@ pub fn Plan.followed_by(self, span: Span) -> Plan {
   Plan { trend: @trend, spans, estimate: @estimate.with_band(span.tally) }
 }
 
-// The lower error wins. On a tie the plan with fewer bands does, as it's easier to explain.
+// The lower error wins. On a tie the fewer bands do, as they're easier to explain.
+pub spec fn is_better(a: [Span], b: [Span]) -> Bool {
+  error_of(a) < error_of(b) or (error_of(a) == error_of(b) and a.size < b.size)
+}
+
 pub fn Plan.beats(self, best: Plan?) -> Bool {
+  claim if best is some(other) { result == is_better(@spans, other.spans) } else { result }
+
   other = best else return true
-  if @estimate.high < other.estimate.low { return true }
-  if other.estimate.high < @estimate.low { return false }
+  proof estimates_compare(@estimate, error_of(@spans), other.estimate, error_of(other.spans))
+  if @estimate.is_below(other.estimate) { return true }
+  if other.estimate.is_below(@estimate) { return false }
 
   order = compare_errors(@pooled_bands(), other.pooled_bands())
   order < 0 or (order == 0 and @spans.size < other.spans.size)
@@ -73,12 +85,17 @@ pub fn Plan.beats(self, best: Plan?) -> Bool {
 // Joins neighbors that have the same rate, which leaves the error as it is. Most ties are between
 // plans that only differ in such splits, and those then need no arithmetic.
 fn Plan.pooled_bands(self) -> List<Tally> {
+  claim total_error(result) == error_of(@spans) and every band in result { band.rows > 0 }
+
   var bands = List<Tally>()
   for at, span in @spans {
     invariant row_count(bands) == rows_in(@spans[..at])
+    invariant total_error(bands) == error_of(@spans[..at]) and every band in bands { band.rows > 0 }
 
     if edit bands.last() is some(last) and last.has_same_rate(span.tally) {
-      last = Tally { rows: last.rows + span.tally.rows, events: last.events + span.tally.events }
+      joined = Tally { rows: last.rows + span.tally.rows, events: last.events + span.tally.events }
+      proof joining_keeps_error(last, span.tally, joined)
+      last = joined
     } else {
       bands.push(span.tally)
     }
