@@ -5,8 +5,13 @@
 // has a frontier: the plans that no other beats on both error and room left for the next rate.
 // With g groups and b bands, that takes about b * g^2 * log g steps.
 
+part proofs/merge
+
+import ./errors { squared_error }
 import ./limits { Limits, Trend }
-import ./plan { Plan, Span }
+import ./plan {
+  Plan, Span, error_of, is_allowed, is_better, is_merging, last_level, level, levels_follow_trend,
+}
 import ./tally { Tally, event_count, row_count }
 
 // `frontiers[end]` has the plans that merge `groups[..end]` into `band_count` bands. Along a
@@ -31,6 +36,13 @@ pub fn best_plan(groups: [Tally], limits: Limits) -> Plan? {
   }
 
   claim if limits.max_bands >= 1 and limits.allows_size(row_count(groups)) { result is not none }
+  claim every trend: Trend {
+    every rival: List<Span> {
+      if is_allowed(rival, groups, limits, trend) {
+        result is some(plan) and plan.holds_against(rival, trend)
+      }
+    }
+  }
 
   if limits.trend is some(trend) { return best_with_trend(groups, limits, trend) }
   rising = best_with_trend(groups, limits, :rising)
@@ -44,13 +56,17 @@ fn best_with_trend(groups: [Tally], limits: Limits, trend: Trend) -> Plan? {
 
   claim if result is some(plan) { plan.is_complete(groups, limits) and plan.trend == trend }
   claim if limits.max_bands >= 1 and limits.allows_size(row_count(groups)) { result is not none }
+  claim is_unbeaten(result, groups, limits, trend, limits.max_bands)
 
   var round = Round { trend, band_count: 0, frontiers: List.filled(groups.size + 1, List<Plan>()) }
   round.frontiers[0].push(Plan(trend))
+  proof first_round_misses_nothing(round, groups, limits)
 
   var best: Plan? = none
   for done in 0..min(limits.max_bands, groups.size) {
     invariant round.is_sound(groups, limits) and round.trend == trend and round.band_count == done
+    invariant round.misses_nothing(groups, limits)
+      and is_unbeaten(best, groups, limits, trend, done)
 
     // The best plan so far is always one that the caller could use.
     invariant if best is some(plan) { plan.is_complete(groups, limits) and plan.trend == trend }
@@ -59,7 +75,14 @@ fn best_with_trend(groups: [Tally], limits: Limits, trend: Trend) -> Plan? {
 
     frontiers = List.filled_by(groups.size + 1, end => round.next_frontier(end, groups, limits))
     round = Round { trend, band_count: done + 1, frontiers }
+    proof last_plan_is_best(round, groups, limits)
     if round.frontiers[groups.size].last() is some(plan) and plan.beats(best) { best = plan }
+  }
+
+  prove every rival: List<Span> {
+    if is_merging(rival, groups, groups.size, limits, trend) { rival.size <= groups.size }
+  } by {
+    bands_need_groups(rival, groups, limits, trend)
   }
 
   best
@@ -69,6 +92,9 @@ fn best_with_trend(groups: [Tally], limits: Limits, trend: Trend) -> Plan? {
 fn Round.next_frontier(self, end: Size, groups: [Tally], limits: Limits) -> List<Plan> {
   require limits.min_rows >= 1, end <= groups.size
   proved require @is_sound(groups, limits) and row_count(groups) <= Size.largest()
+  proved require @misses_nothing(groups, limits)
+
+  claim is_in_order(result) and matches_all(result, groups, end, limits, @trend, @band_count + 1, 0)
 
   claim every plan in result {
     plan.covers(groups, end, limits) and plan.trend == @trend and plan.spans.size == @band_count + 1
@@ -79,7 +105,9 @@ fn Round.next_frontier(self, end: Size, groups: [Tally], limits: Limits) -> List
   }
 
   var candidates = List<Plan>(), tally = Tally {}
+  proof nothing_starts_at_end(candidates, groups, end, limits, @trend, @band_count + 1)
   for start in reverse 0..end {
+    invariant matches_all(candidates, groups, end, limits, @trend, @band_count + 1, start)
     invariant tally.rows == row_count(groups[start..end])
     invariant tally.events == event_count(groups[start..end])
     invariant every plan in candidates {
@@ -94,29 +122,56 @@ fn Round.next_frontier(self, end: Size, groups: [Tally], limits: Limits) -> List
 
     group = groups[start]
     tally = Tally { rows: tally.rows + group.rows, events: tally.events + group.events }
-    if not limits.allows_size(tally.rows) { continue }
+    span = Span { start, end, tally }
+    if not limits.allows_size(tally.rows) {
+      proof wrong_size_is_no_loss(candidates, groups, span, limits, @trend, @band_count + 1)
+      continue
+    }
 
     // The plans that this band may follow come first, and the last of them has the least error.
     earlier = @frontiers[start]
     usable = earlier.partition_point(plan => plan.allows_next(tally))
-    if usable > 0 {
-      candidates.push(earlier[usable - 1].followed_by(Span { start, end, tally }))
-    }
+    spec before = candidates
+    if usable > 0 { candidates.push(earlier[usable - 1].followed_by(span)) }
+    proof one_more_start(before, candidates, self, usable, groups, span, limits)
   }
 
-  frontier_of(candidates)
+  spec all = candidates
+  frontier = frontier_of(candidates)
+  proof thinning_is_no_loss(all, frontier, groups, end, limits, @trend, @band_count + 1)
+  frontier
 }
 
 // Orders the plans by their last bands' rates, and keeps those that beat all that come before.
 fn frontier_of(take plans: List<Plan>) -> List<Plan> {
   proved require every plan in plans { not plan.spans.is_empty() }
+  proved require every plan in plans {
+    plan.trend == plans[0].trend and plan.spans.size == plans[0].spans.size
+  }
 
   claim every plan in result { (old plans).has(plan) }
   claim result.is_empty() == (old plans).is_empty()
+  claim is_in_order(result)
+  claim every plan in old plans {
+    has_match(result, error_of(plan.spans), last_level(plan.spans, plan.trend))
+  }
 
   plans.sort_with((a, b) => not b.allows_next(a.last_tally()))
+  spec sorted = plans
+  prove every j in 0..sorted.size {
+    every i in 0..j {
+      last_level(sorted[i].spans, sorted[i].trend) <= last_level(sorted[j].spans, sorted[j].trend)
+    }
+  }
+
   var frontier = List<Plan>()
-  for plan in take plans {
+  for at, plan in take plans {
+    invariant is_in_order(frontier)
+    invariant every kept in frontier { sorted[..at].has(kept) }
+    invariant every seen in sorted[..at] {
+      has_match(frontier, error_of(seen.spans), last_level(seen.spans, seen.trend))
+    }
+
     if plan.beats(frontier.last()) { frontier.push(plan) }
   }
 

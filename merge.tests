@@ -73,7 +73,7 @@ test "a worse start is kept if it leaves room for the next band" {
 const common_multiple = 720_720
 
 // Returns the squared error of predicting each outcome by its band's rate, times common_multiple.
-fn squared_error(bands: [Tally]) -> Int {
+fn scaled_error(bands: [Tally]) -> Int {
   bands.sum(band => band.events * (band.rows - band.events) * (common_multiple / band.rows))
 }
 
@@ -107,7 +107,7 @@ fn is_acceptable(bands: [Tally], limits: Limits) -> Bool {
 
 // The lowest rank is the best: the least error, then the fewest bands, and then no fall in rate.
 fn rank(bands: [Tally]) -> (Int, Int, Bool) {
-  (squared_error(bands), bands.size, not rates_of(bands).is_sorted())
+  (scaled_error(bands), bands.size, not rates_of(bands).is_sorted())
 }
 
 fn expect_the_best(groups: [Tally], limits: Limits) {

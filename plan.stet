@@ -1,7 +1,8 @@
 // A plan merges the first fine groups, or all of them, into bands.
 
 import ./errors {
-  Estimate, compare_errors, estimates_compare, joining_keeps_error, squared_error, total_error,
+  Estimate, compare_errors, estimates_compare, joining_keeps_error, rate, rates_compare,
+  squared_error, total_error,
 }
 import ./limits { Limits, Trend }
 import ./tally { Tally, event_count, row_count }
@@ -27,21 +28,51 @@ pub spec fn Span.adds_up(self, groups: [Tally]) -> Bool {
     and @tally.events == event_count(groups[@start..@end])
 }
 
-// Says that the plan's bands cover `groups[..end]` in order, and meet the sizes and the trend.
-pub spec fn Plan.covers(self, groups: [Tally], end: Int, limits: Limits) -> Bool {
+// Says that the bands cover `groups[..end]` in order, and meet the sizes and the trend.
+pub spec fn is_merging(
+  spans: [Span],
+  groups: [Tally],
+  end: Int,
+  limits: Limits,
+  trend: Trend,
+) -> Bool {
   0 <= end <= groups.size
-    and rows_in(@spans) == row_count(groups[..end])
-    and end == (if @spans.is_empty() { 0 } else { @spans[@spans.size - 1].end })
-    and every at, span in @spans {
+    and end == (if spans.is_empty() { 0 } else { spans[spans.size - 1].end })
+    and every at, span in spans {
       span.adds_up(groups)
         and limits.allows_size(span.tally.rows)
-        and span.start == (if at == 0 { 0 } else { @spans[at - 1].end })
-        and (at == 0 or @trend.allows(@spans[at - 1].tally, span.tally))
+        and span.start == (if at == 0 { 0 } else { spans[at - 1].end })
+        and (at == 0 or trend.allows(spans[at - 1].tally, span.tally))
     }
+}
+
+pub spec fn Plan.covers(self, groups: [Tally], end: Int, limits: Limits) -> Bool {
+  is_merging(@spans, groups, end, limits, @trend) and rows_in(@spans) == row_count(groups[..end])
 }
 
 pub spec fn Plan.is_complete(self, groups: [Tally], limits: Limits) -> Bool {
   @covers(groups, groups.size, limits) and 1 <= @spans.size <= limits.max_bands
+}
+
+// How far along the trend a band's rate is. The lower that is, the more bands may follow it.
+pub spec fn level(band: Tally, trend: Trend) -> Int {
+  if trend == :rising { rate(band) } else { -rate(band) }
+}
+
+pub spec fn last_level(spans: [Span], trend: Trend) -> Int {
+  if spans.is_empty() { 0 } else { level(spans[spans.size - 1].tally, trend) }
+}
+
+pub spec fn Plan.has_room_for(self, band: Tally) -> Bool {
+  @spans.is_empty() or last_level(@spans, @trend) <= level(band, @trend)
+}
+
+pub proof fn levels_follow_trend(lower: Tally, upper: Tally, trend: Trend) {
+  require lower.rows > 0, upper.rows > 0
+
+  claim trend.allows(lower, upper) == (level(lower, trend) <= level(upper, trend))
+
+  rates_compare(lower, upper)
 }
 
 pub fn Plan.last_tally(self) -> Tally {
@@ -51,11 +82,20 @@ pub fn Plan.last_tally(self) -> Tally {
 }
 
 pub fn Plan.allows_next(self, band: Tally) -> Bool {
+  claim if band.rows > 0 { result == @has_room_for(band) }
+
+  proof if not @spans.is_empty() and band.rows > 0 {
+    levels_follow_trend(@last_tally(), band, @trend)
+  }
+
   @spans.is_empty() or @trend.allows(@last_tally(), band)
 }
 
 pub fn Plan.followed_by(self, span: Span) -> Plan {
   proved require span.tally.rows > 0 and rows_in(@spans) + span.tally.rows <= Size.largest()
+
+  claim result.trend == @trend and result.spans == @spans + [span]
+  claim error_of(result.spans) == error_of(@spans) + squared_error(span.tally)
 
   // A round can keep a plan for every pair of groups, so spare capacity would add up.
   var spans = List<Span>()
@@ -68,6 +108,22 @@ pub fn Plan.followed_by(self, span: Span) -> Plan {
 // The lower error wins. On a tie the fewer bands do, as they're easier to explain.
 pub spec fn is_better(a: [Span], b: [Span]) -> Bool {
   error_of(a) < error_of(b) or (error_of(a) == error_of(b) and a.size < b.size)
+}
+
+// Says that the plan is at least as good as this rival. A falling plan has to be better than a
+// rising rival.
+pub spec fn Plan.holds_against(self, rival: [Span], trend: Trend) -> Bool {
+  if trend == :rising and @trend == :falling {
+    is_better(@spans, rival)
+  } else {
+    not is_better(rival, @spans)
+  }
+}
+
+pub spec fn is_allowed(spans: [Span], groups: [Tally], limits: Limits, trend: Trend) -> Bool {
+  is_merging(spans, groups, groups.size, limits, trend)
+    and 1 <= spans.size <= limits.max_bands
+    and (limits.trend is none or limits.trend == trend)
 }
 
 pub fn Plan.beats(self, best: Plan?) -> Bool {

@@ -1,0 +1,237 @@
+// Shows that no way to merge the groups is lost from round to round, unless a kept plan is as good.
+
+part of merge
+
+// Says that one of the plans has no more than this error, and a last band at no more than this
+// level.
+spec fn has_match(plans: [Plan], error: Int, level: Int) -> Bool {
+  any plan in plans {
+    error_of(plan.spans) <= error and last_level(plan.spans, plan.trend) <= level
+  }
+}
+
+// Says that the levels rise and the errors fall along the frontier.
+spec fn is_in_order(frontier: [Plan]) -> Bool {
+  every j in 0..frontier.size {
+    every i in 0..j {
+      last_level(frontier[i].spans, frontier[i].trend)
+          <= last_level(frontier[j].spans, frontier[j].trend)
+        and error_of(frontier[i].spans) >= error_of(frontier[j].spans)
+    }
+  }
+}
+
+// Says that the plans match every merging of `groups[..end]` into `band_count` bands whose last
+// band starts at `first` or later.
+spec fn matches_all(
+  plans: [Plan],
+  groups: [Tally],
+  end: Int,
+  limits: Limits,
+  trend: Trend,
+  band_count: Int,
+  first: Int,
+) -> Bool {
+  opaque
+
+  every rival: List<Span> {
+    if is_merging(rival, groups, end, limits, trend)
+        and rival.size == band_count
+        and last_start(rival) >= first {
+      has_match(plans, error_of(rival), last_level(rival, trend))
+    }
+  }
+}
+
+spec fn last_start(spans: [Span]) -> Int {
+  if spans.is_empty() { 0 } else { spans[spans.size - 1].start }
+}
+
+spec fn Round.misses_nothing(self, groups: [Tally], limits: Limits) -> Bool {
+  every end, frontier in @frontiers {
+    is_in_order(frontier) and matches_all(frontier, groups, end, limits, @trend, @band_count, 0)
+  }
+}
+
+// Says that `best` is at least as good as every merging of all the groups into at most `most`
+// bands.
+spec fn is_unbeaten(best: Plan?, groups: [Tally], limits: Limits, trend: Trend, most: Int) -> Bool {
+  every rival: List<Span> {
+    if is_merging(rival, groups, groups.size, limits, trend) and 1 <= rival.size <= most {
+      best is some(plan) and not is_better(rival, plan.spans)
+    }
+  }
+}
+
+proof fn first_round_misses_nothing(round: Round, groups: [Tally], limits: Limits) {
+  require round.is_sound(groups, limits), round.band_count == 0, round.frontiers[0].size == 1
+
+  claim round.misses_nothing(groups, limits)
+
+  prove every end, frontier in round.frontiers {
+    is_in_order(frontier) and matches_all(frontier, groups, end, limits, round.trend, 0, 0)
+  } by {
+    unfold matches_all(frontier, groups, end, limits, round.trend, 0, 0)
+    prove if end == 0 { has_match(frontier, 0, 0) }
+  }
+}
+
+// No band is empty, so none starts at `end`.
+proof fn nothing_starts_at_end(
+  plans: [Plan],
+  groups: [Tally],
+  end: Int,
+  limits: Limits,
+  trend: Trend,
+  band_count: Int,
+) {
+  require band_count >= 1
+
+  claim matches_all(plans, groups, end, limits, trend, band_count, end)
+
+  unfold matches_all(plans, groups, end, limits, trend, band_count, end)
+}
+
+// No merging ends with a band of the wrong size.
+proof fn wrong_size_is_no_loss(
+  plans: [Plan],
+  groups: [Tally],
+  span: Span,
+  limits: Limits,
+  trend: Trend,
+  band_count: Int,
+) {
+  require band_count >= 1, span.adds_up(groups), not limits.allows_size(span.tally.rows)
+  require matches_all(plans, groups, span.end, limits, trend, band_count, span.start + 1)
+
+  claim matches_all(plans, groups, span.end, limits, trend, band_count, span.start)
+
+  unfold matches_all(plans, groups, span.end, limits, trend, band_count, span.start)
+  unfold matches_all(plans, groups, span.end, limits, trend, band_count, span.start + 1)
+}
+
+// A merging that ends with `span` begins with one that the earlier frontier matches. That match may
+// be followed by `span` too, and the last usable plan has no more error than it has.
+proof fn last_usable_is_enough(
+  earlier: [Plan],
+  usable: Int,
+  rival: [Span],
+  groups: [Tally],
+  span: Span,
+  limits: Limits,
+  trend: Trend,
+) {
+  require 1 <= rival.size <= Size.max_items(), span.adds_up(groups), limits.min_rows >= 1
+  require is_merging(rival, groups, span.end, limits, trend), last_start(rival) == span.start
+  require is_in_order(earlier),
+    matches_all(earlier, groups, span.start, limits, trend, rival.size - 1, 0)
+  require every plan in earlier { plan.trend == trend and plan.spans.size == rival.size - 1 }
+  require 0 <= usable <= earlier.size,
+    usable == earlier.size or not earlier[usable].has_room_for(span.tally)
+
+  claim usable > 0
+    and error_of(earlier[usable - 1].spans) + squared_error(span.tally) <= error_of(rival)
+  claim last_level(rival, trend) == level(span.tally, trend)
+
+  start = rival[..rival.size - 1]
+  prove rival[rival.size - 1].tally == span.tally
+  prove is_merging(start, groups, span.start, limits, trend)
+  prove error_of(rival) == error_of(start) + squared_error(span.tally)
+  unfold matches_all(earlier, groups, span.start, limits, trend, rival.size - 1, 0)
+  prove has_match(earlier, error_of(start), last_level(start, trend))
+  if rival.size > 1 {
+    levels_follow_trend(rival[rival.size - 2].tally, span.tally, trend)
+  }
+}
+
+proof fn one_more_start(
+  before: [Plan],
+  after: [Plan],
+  round: Round,
+  usable: Int,
+  groups: [Tally],
+  span: Span,
+  limits: Limits,
+) {
+  require round.is_sound(groups, limits), round.misses_nothing(groups, limits)
+  require span.adds_up(groups), limits.min_rows >= 1
+
+  spec earlier = round.frontiers[span.start]
+  spec band_count = round.band_count + 1
+
+  require 0 <= usable <= earlier.size,
+    usable == earlier.size or not earlier[usable].has_room_for(span.tally)
+  require matches_all(before, groups, span.end, limits, round.trend, band_count, span.start + 1)
+  require before.is_prefix_of(after)
+  require usable == 0
+    or has_match(
+      after,
+      error_of(earlier[usable - 1].spans) + squared_error(span.tally),
+      level(span.tally, round.trend),
+    )
+
+  claim matches_all(after, groups, span.end, limits, round.trend, band_count, span.start)
+
+  prove every rival: List<Span> {
+    if is_merging(rival, groups, span.end, limits, round.trend)
+        and rival.size == band_count
+        and last_start(rival) >= span.start {
+      has_match(after, error_of(rival), last_level(rival, round.trend))
+    }
+  } by {
+    if last_start(rival) == span.start {
+      last_usable_is_enough(earlier, usable, rival, groups, span, limits, round.trend)
+    } else {
+      unfold matches_all(before, groups, span.end, limits, round.trend, band_count, span.start + 1)
+      prove has_match(before, error_of(rival), last_level(rival, round.trend))
+    }
+  }
+
+  unfold matches_all(after, groups, span.end, limits, round.trend, band_count, span.start)
+}
+
+// A frontier that matches each candidate matches all that they do.
+proof fn thinning_is_no_loss(
+  candidates: [Plan],
+  frontier: [Plan],
+  groups: [Tally],
+  end: Int,
+  limits: Limits,
+  trend: Trend,
+  band_count: Int,
+) {
+  require matches_all(candidates, groups, end, limits, trend, band_count, 0)
+  require every plan in candidates {
+    has_match(frontier, error_of(plan.spans), last_level(plan.spans, plan.trend))
+  }
+
+  claim matches_all(frontier, groups, end, limits, trend, band_count, 0)
+
+  unfold matches_all(candidates, groups, end, limits, trend, band_count, 0)
+  unfold matches_all(frontier, groups, end, limits, trend, band_count, 0)
+}
+
+// The last plan on the last frontier is the best that has this many bands.
+proof fn last_plan_is_best(round: Round, groups: [Tally], limits: Limits) {
+  require round.is_sound(groups, limits), round.misses_nothing(groups, limits)
+
+  spec frontier = round.frontiers[groups.size]
+
+  claim every rival: List<Span> {
+    if is_merging(rival, groups, groups.size, limits, round.trend)
+        and rival.size == round.band_count {
+      frontier.size > 0 and error_of(frontier[frontier.size - 1].spans) <= error_of(rival)
+    }
+  }
+
+  unfold matches_all(frontier, groups, groups.size, limits, round.trend, round.band_count, 0)
+}
+
+// Each band takes a group, so later rounds would find nothing.
+proof fn bands_need_groups(spans: [Span], groups: [Tally], limits: Limits, trend: Trend) {
+  require is_merging(spans, groups, groups.size, limits, trend)
+
+  claim spans.size <= groups.size
+
+  prove every at in 0..spans.size { spans[at].end > at }
+}
