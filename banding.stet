@@ -3,8 +3,9 @@
 part proofs/banding
 
 import ./cuts { are_ascending, band_number }
+import ./errors { total_error }
 import ./limits { Limits, Trend }
-import ./plan { Plan, Span }
+import ./plan { Plan, Span, error_of, is_allowed, is_best }
 import ./tally { Tally, event_count, row_count }
 
 pub data Banding {
@@ -48,6 +49,16 @@ pub spec fn Banding.describes(self, column: [F64], outcomes: [Bool]) -> Bool {
     and every number, band in @bands { band.counts(column, outcomes, @cuts, number, number + 1) }
 }
 
+// The exact squared error of predicting each outcome by its ordinary band's rate.
+pub spec fn Banding.error(self) -> Int { total_error(@bands[min(1, @bands.size)..]) }
+
+// The lower error wins, then the fewer bands, and then the rising trend.
+pub spec fn Banding.is_better_than(self, other: Banding) -> Bool {
+  if @error() != other.error() { return @error() < other.error() }
+  if @bands.size != other.bands.size { return @bands.size < other.bands.size }
+  @trend == :rising and other.trend == :falling
+}
+
 // `groups` has a tally for each band of `fine_cuts`, and the plan merges the ordinary ones.
 pub fn banding_for(plan: Plan, fine_cuts: [F64], groups: [Tally], limits: Limits) -> Banding {
   proved require groups.size == fine_cuts.size + 2 and are_ascending(fine_cuts)
@@ -58,7 +69,7 @@ pub fn banding_for(plan: Plan, fine_cuts: [F64], groups: [Tally], limits: Limits
   claim (result.trend is none) == result.is_flat()
   claim every cut in result.cuts { fine_cuts.has(cut) }
   claim row_count(result.bands) == row_count(groups)
-  claim is_made_of(result, plan.spans, fine_cuts, groups[0])
+  claim is_made_of(result, plan.spans, fine_cuts, groups[0]) and comes_from(result, plan)
 
   spans = plan.spans
   cuts = spans[..spans.size - 1].map(span => fine_cuts[span.end - 1])

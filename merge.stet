@@ -10,7 +10,7 @@ part proofs/merge
 import ./errors { squared_error }
 import ./limits { Limits, Trend }
 import ./plan {
-  Plan, Span, error_of, is_allowed, is_better, is_merging, last_level, level, levels_follow_trend,
+  Plan, Span, error_of, is_best, is_better, is_merging, last_level, level, levels_follow_trend,
 }
 import ./tally { Tally, event_count, row_count }
 
@@ -36,13 +36,7 @@ pub fn best_plan(groups: [Tally], limits: Limits) -> Plan? {
   }
 
   claim if limits.max_bands >= 1 and limits.allows_size(row_count(groups)) { result is not none }
-  claim every trend: Trend {
-    every rival: List<Span> {
-      if is_allowed(rival, groups, limits, trend) {
-        result is some(plan) and plan.holds_against(rival, trend)
-      }
-    }
-  }
+  claim is_best(result, groups, limits)
 
   if limits.trend is some(trend) { return best_with_trend(groups, limits, trend) }
   rising = best_with_trend(groups, limits, :rising)

@@ -126,6 +126,17 @@ pub spec fn is_allowed(spans: [Span], groups: [Tally], limits: Limits, trend: Tr
     and (limits.trend is none or limits.trend == trend)
 }
 
+// Says that `best` holds against every merging that's allowed, so it's only none if there are none.
+pub spec fn is_best(best: Plan?, groups: [Tally], limits: Limits) -> Bool {
+  every trend: Trend {
+    every rival: List<Span> {
+      if is_allowed(rival, groups, limits, trend) {
+        best is some(plan) and plan.holds_against(rival, trend)
+      }
+    }
+  }
+}
+
 pub fn Plan.beats(self, best: Plan?) -> Bool {
   claim if best is some(other) { result == is_better(@spans, other.spans) } else { result }
 

@@ -4,7 +4,7 @@ pub module
 
 must only panic explicitly
 
-import ./banding { banding_for, merging_keeps_counts }
+import ./banding { banding_for, merging_keeps_counts, plan_holds_against, search_has_weighed }
 import ./cuts { are_ascending, band_number }
 import ./groups { fine_cuts }
 import ./limits
@@ -50,6 +50,19 @@ spec fn has_room_for_one_band(column: [F64], outcomes: [Bool], limits: Limits) -
     and 1 <= limits.min_rows <= present <= (limits.max_rows else present)
 }
 
+// Says that the banding is true to the rows, meets the limits, and only cuts at the given points.
+spec fn is_choice(
+  banding: Banding,
+  points: [F64],
+  column: [F64],
+  outcomes: [Bool],
+  limits: Limits,
+) -> Bool {
+  banding.describes(column, outcomes)
+    and banding.meets(limits)
+    and every cut in banding.cuts { points.has(cut) }
+}
+
 // Finds the bands that best predict the outcomes, among those that meet the limits.
 export fn fit(column: [F64], outcomes: [Bool], limits: Limits) -> Banding fails Problem {
   claim if succeeds { result.describes(column, outcomes) }
@@ -67,13 +80,33 @@ export fn fit(column: [F64], outcomes: [Bool], limits: Limits) -> Banding fails 
     succeeds or fails :no_bands_fit
   }
 
+  // No other way to merge the fine groups is better, and sound input is only refused if there's
+  // none.
+  claim if input_problem(column, outcomes, limits) is none {
+    fine_points = fine_cuts(column, limits.fine_groups)
+    (fails or is_choice(result, fine_points, column, outcomes, limits)) and every other: Banding {
+      if is_choice(other, fine_points, column, outcomes, limits) {
+        succeeds and not other.is_better_than(result)
+      }
+    }
+  }
+
   if column.size != outcomes.size { fail :lengths_differ }
   if not limits.are_valid() { fail :invalid_limits }
   if column.count(value => not value.is_nan()) < limits.min_rows { fail :too_few_rows }
 
   fine = fine_cuts(column, limits.fine_groups)
   groups = tally_by_band(column, outcomes, fine)
-  plan = best_plan(groups[1..], limits) else fail :no_bands_fit
+  best = best_plan(groups[1..], limits)
+  prove every other: Banding {
+    if is_choice(other, fine, column, outcomes, limits) {
+      best is some(plan) and plan_holds_against(plan, other)
+    }
+  } by {
+    search_has_weighed(other, best, limits, fine, groups, column, outcomes)
+  }
+
+  plan = best else fail :no_bands_fit
   found = banding_for(plan, fine, groups, limits)
   proof merging_keeps_counts(found, plan, limits, fine, groups, column, outcomes)
   found

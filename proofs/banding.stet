@@ -96,3 +96,131 @@ proof fn same_rows(
 
   claim tally.counts(column, outcomes, cuts, number, number + 1)
 }
+
+// The rest goes the other way. Any banding whose cut points are fine ones is a merging of the
+// groups, so the search has weighed it.
+
+// Returns how many groups are in the first `count` ordinary bands.
+spec fn groups_before(banding: Banding, count: Int, fine_cuts: [F64]) -> Size {
+  if count <= 0 { return 0 }
+  if count > banding.cuts.size { return fine_cuts.size + 1 }
+  band_number(fine_cuts, banding.cuts[count - 1])
+}
+
+spec fn spans_of(banding: Banding, fine_cuts: [F64], count: Int) -> [Span] {
+  require 0 <= count < banding.bands.size, fine_cuts.size <= Size.max_items()
+
+  claim result.size == count and every at, span in result {
+    span.start == groups_before(banding, at, fine_cuts)
+      and span.end == groups_before(banding, at + 1, fine_cuts)
+      and span.tally == banding.bands[at + 1]
+  }
+
+  if count == 0 { return [] }
+  last = Span {
+    start: groups_before(banding, count - 1, fine_cuts),
+    end: groups_before(banding, count, fine_cuts),
+    tally: banding.bands[count],
+  }
+
+  spans_of(banding, fine_cuts, count - 1) + [last]
+}
+
+proof fn fine_cut_ends_its_group(fine_cuts: [F64], cut: F64) {
+  require are_ascending(fine_cuts), fine_cuts.has(cut)
+
+  claim 1 <= band_number(fine_cuts, cut) <= fine_cuts.size
+    and fine_cuts[band_number(fine_cuts, cut) - 1] == cut
+}
+
+proof fn band_is_a_run_of_groups(
+  banding: Banding,
+  number: Int,
+  span: Span,
+  fine_cuts: [F64],
+  groups: [Tally],
+  column: [F64],
+  outcomes: [Bool],
+) {
+  require groups.size == fine_cuts.size + 2, are_ascending(fine_cuts)
+  require every at, group in groups { group.counts(column, outcomes, fine_cuts, at, at + 1) }
+  require banding.describes(column, outcomes), every cut in banding.cuts { fine_cuts.has(cut) }
+  require 1 <= number < banding.bands.size, span.tally == banding.bands[number]
+  require span.start == groups_before(banding, number - 1, fine_cuts),
+    span.end == groups_before(banding, number, fine_cuts)
+
+  claim span.adds_up(groups[1..])
+
+  if number > 1 { fine_cut_ends_its_group(fine_cuts, banding.cuts[number - 2]) }
+  if number <= banding.cuts.size { fine_cut_ends_its_group(fine_cuts, banding.cuts[number - 1]) }
+  prove span.start < span.end
+  prove every value in column {
+    (span.start + 1 <= band_number(fine_cuts, value) < span.end + 1)
+      == (band_number(banding.cuts, value) == number)
+  }
+
+  prove span.tally.counts(column, outcomes, banding.cuts, number, number + 1)
+  prove span.tally.counts(column, outcomes, fine_cuts, span.start + 1, span.end + 1)
+  groups_add_up(groups, column, outcomes, fine_cuts, span.start + 1, span.end + 1)
+  prove groups[1..][span.start..span.end] == groups[span.start + 1..span.end + 1]
+}
+
+proof fn same_tallies_same_error(banding: Banding, spans: [Span]) {
+  require banding.bands.size == spans.size + 1,
+    every at, span in spans { banding.bands[at + 1] == span.tally }
+
+  claim banding.error() == error_of(spans)
+
+  prove banding.bands[1..] == spans.map(span => span.tally)
+}
+
+// Says that the banding is what the search's result gives.
+pub spec fn comes_from(found: Banding, plan: Plan) -> Bool {
+  found.bands.size == plan.spans.size + 1
+    and (every at, span in plan.spans { found.bands[at + 1] == span.tally })
+    and (found.trend is none or found.trend == plan.trend)
+}
+
+pub spec fn plan_holds_against(plan: Plan, other: Banding) -> Bool {
+  every found: Banding {
+    if comes_from(found, plan) { not other.is_better_than(found) }
+  }
+}
+
+pub proof fn search_has_weighed(
+  other: Banding,
+  best: Plan?,
+  limits: Limits,
+  fine_cuts: [F64],
+  groups: [Tally],
+  column: [F64],
+  outcomes: [Bool],
+) {
+  require groups.size == fine_cuts.size + 2, are_ascending(fine_cuts)
+  require every at, group in groups { group.counts(column, outcomes, fine_cuts, at, at + 1) }
+  require other.describes(column, outcomes),
+    other.meets(limits),
+    every cut in other.cuts { fine_cuts.has(cut) }
+  require is_best(best, groups[1..], limits)
+
+  claim best is some(plan) and plan_holds_against(plan, other)
+
+  spans = spans_of(other, fine_cuts, other.bands.size - 1)
+  trend = other.trend else (limits.trend else :rising)
+  prove every at, span in spans { span.adds_up(groups[1..]) } by {
+    band_is_a_run_of_groups(other, at + 1, span, fine_cuts, groups, column, outcomes)
+  }
+
+  prove every span in spans { limits.allows_size(span.tally.rows) }
+  prove every at in 1..spans.size { trend.allows(spans[at - 1].tally, spans[at].tally) }
+  prove is_allowed(spans, groups[1..], limits, trend)
+  same_tallies_same_error(other, spans)
+  if best is some(plan) {
+    prove plan.holds_against(spans, trend)
+    prove every found: Banding {
+      if comes_from(found, plan) { not other.is_better_than(found) }
+    } by {
+      same_tallies_same_error(found, plan.spans)
+    }
+  }
+}
