@@ -1,6 +1,38 @@
 // Splits a column into fine groups of about equal size. Bands can only end where a group does.
 
+part proofs/groups
+
 import ./cuts { are_ascending }
+
+// Says that the column has no more than `most` distinct values, apart from missing ones.
+pub spec fn has_few_values(column: [F64], most: Int) -> Bool {
+  every values: List<F64> {
+    if are_ascending(values) and every value in values { column.has(value) } { values.size <= most }
+  }
+}
+
+// Says that each value but the largest is a cut point.
+pub spec fn separates_all(cuts: [F64], column: [F64]) -> Bool {
+  every low in column {
+    every high in column {
+      if low < high { cuts.has(low) }
+    }
+  }
+}
+
+// Says that a group that has different values in it has at most twice an even share of the rows.
+spec fn are_even(cuts: [F64], column: [F64], group_count: Int) -> Bool {
+  require group_count >= 1
+
+  share = column.count(value => not value.is_nan()).ceil_div(group_count)
+  every low in column {
+    every high in column {
+      if low < high and every cut in cuts { not (low <= cut < high) } {
+        column.count(value => low <= value <= high) <= 2 * share
+      }
+    }
+  }
+}
 
 // Returns the cut points of at most `max_groups` groups, none of which is empty. Each cut point is
 // a value from the column. If there's room, each distinct value has a group of its own.
@@ -8,23 +40,76 @@ pub fn fine_cuts(column: [F64], max_groups: Int) -> List<F64> {
   require max_groups >= 1
 
   claim are_ascending(result) and result.size < max_groups
-  claim every cut in result { column.has(cut) }
+  claim every cut in result {
+    column.has(cut) and any value in column { cut < value }
+  }
+
+  claim if has_few_values(column, max_groups) { separates_all(result, column) }
+  claim are_even(result, column, max_groups)
 
   var values = column.filter(value => not value.is_nan())
   values.sort()
 
-  positions = positions_of_each_value(values, max_groups) else even_positions(values, max_groups)
+  prove is_in_order(values) and values.size == column.count(value => not value.is_nan())
+  prove every value in values { column.has(value) }
+  prove every value in column { value.is_nan() or values.has(value) }
+  each_value = positions_of_each_value(values, max_groups)
+  prove if each_value is none { not has_few_values(column, max_groups) }
+  spec is_each = each_value is not none
+  positions = each_value else even_positions(values, max_groups)
+  prove if is_each {
+    has_every_edge(values, positions)
+  } else {
+    are_nearest_to_even(values, positions, max_groups)
+      and positions.size == max_groups - 1
+      and max_groups <= values.size
+  }
+
   var cuts = List<F64>()
-  for position in positions {
+  for at, position in positions {
     invariant are_ascending(cuts)
-    invariant every cut in cuts { column.has(cut) }
+    invariant cuts.size <= at and has_cuts_at(cuts, values, positions[..at])
+    invariant every cut in cuts {
+      any done in positions[..at] { 0 < done < values.size and cut == values[done - 1] }
+    }
 
     if position == 0 or position == values.size { continue }
 
     // Adding 0.0 turns -0.0 into 0.0, so that the order of the rows can't show in a cut point.
     cut = values[position - 1] + 0.0
-    if cuts.last() is some(last) and last >= cut { continue }
+    prove cut == values[position - 1] and every earlier in cuts { earlier <= cut }
+    if cuts.last() is some(last) and last >= cut {
+      prove cuts.has(values[position - 1])
+      continue
+    }
+
+    spec before = cuts
     cuts.push(cut)
+    prove every done in positions[..at] {
+      if 0 < done < values.size { before.has(values[done - 1]) and cuts.has(values[done - 1]) }
+    }
+
+    prove cuts.has(values[position - 1])
+  }
+
+  prove every cut in cuts { values.has(cut) and cut < values[values.size - 1] }
+  prove every low in column {
+    every high in column {
+      if low < high and is_each { cuts.has(low) }
+    }
+  } by {
+    each_value_is_cut_off(values, positions, cuts, low, high)
+  }
+
+  prove every low in column {
+    every high in column {
+      if low < high and not is_each and every cut in cuts { not (low <= cut < high) } {
+        column.count(value => low <= value <= high) <= 2 * values.size.ceil_div(max_groups)
+      }
+    }
+  } by {
+    mixed_group_is_small(values, positions, cuts, max_groups, low, high)
+    prove column.count(value => low <= value <= high) == values.count(value => low <= value <= high)
   }
 
   cuts
@@ -32,9 +117,33 @@ pub fn fine_cuts(column: [F64], max_groups: Int) -> List<F64> {
 
 // Returns each position where a new value starts, or none if that would make too many groups.
 fn positions_of_each_value(sorted: [F64], max_groups: Int) -> List<Size>? {
+  proved require is_in_order(sorted) and max_groups >= 1
+
+  claim if result is some(positions) {
+    positions.size < max_groups
+      and are_edges_in_order(sorted, positions)
+      and has_every_edge(sorted, positions)
+  } else {
+    max_groups <= sorted.size and not has_few_values(sorted, max_groups)
+  }
+
   var positions = List<Size>()
+  spec var seen = sorted[..min(1, sorted.size)]
   for at in 1..sorted.size {
+    invariant positions.size < max_groups
+      and positions.size < at
+      and every position in positions { position < at }
+    invariant are_edges_in_order(sorted, positions)
+      and has_every_edge(sorted[..min(at, sorted.size)], positions)
+    invariant if sorted.size > 0 {
+      seen.size == positions.size + 1
+        and are_ascending(seen)
+        and every value in seen { sorted.has(value) and value <= sorted[at - 1] }
+    }
+
     if sorted[at - 1] == sorted[at] { continue }
+    spec seen = seen + [sorted[at]]
+    prove are_ascending(seen) and every value in seen { sorted.has(value) }
     if positions.size + 1 >= max_groups { return none }
     positions.push(at)
   }
@@ -45,15 +154,25 @@ fn positions_of_each_value(sorted: [F64], max_groups: Int) -> List<Size>? {
 // Returns evenly spaced positions, each moved to the nearer end of the run of equal values that it
 // falls in. So a very common value, such as no wait at all, is cut off on both sides.
 fn even_positions(sorted: [F64], group_count: Int) -> List<Size> {
-  require sorted.size > 0
+  proved require is_in_order(sorted) and 1 <= group_count <= sorted.size
+
+  claim result.size == group_count - 1 and are_nearest_to_even(sorted, result, group_count)
+  claim are_edges_in_order(sorted, result)
 
   var positions = List<Size>()
   for group in 1..group_count {
+    invariant positions.size == group - 1 and are_nearest_to_even(sorted, positions, group_count)
+
     ideal = Int(i128(sorted.size) * group / group_count)
     start = sorted.partition_point(value => value < sorted[ideal])
     end = sorted.partition_point(value => value <= sorted[ideal])
-    positions.push(if ideal - start <= end - ideal { start } else { end })
+    prove start <= ideal < end and is_edge(sorted, start) and is_edge(sorted, end)
+    prove every inside in start + 1..end { not is_edge(sorted, inside) }
+    nearer = if ideal - start <= end - ideal { start } else { end }
+    prove is_nearest_edge(sorted, ideal, nearer)
+    positions.push(nearer)
   }
 
+  proof nearest_edges_are_in_order(sorted, positions, group_count)
   positions
 }

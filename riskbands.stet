@@ -4,7 +4,10 @@ pub module
 
 must only panic explicitly
 
-import ./banding { banding_for, merging_keeps_counts, plan_holds_against, search_has_weighed }
+import ./banding {
+  banding_for, merging_keeps_counts, ordinary_rows_are_present, plan_holds_against,
+  search_has_weighed,
+}
 import ./cuts { are_ascending, band_number }
 import ./groups { fine_cuts }
 import ./limits
@@ -97,6 +100,10 @@ export fn fit(column: [F64], outcomes: [Bool], limits: Limits) -> Banding fails 
 
   fine = fine_cuts(column, limits.fine_groups)
   groups = tally_by_band(column, outcomes, fine)
+  prove row_count(groups[1..]) == column.count(value => not value.is_nan()) by {
+    ordinary_rows_are_present(groups, column, outcomes, fine)
+  }
+
   best = best_plan(groups[1..], limits)
   prove every other: Banding {
     if is_choice(other, fine, column, outcomes, limits) {

@@ -78,6 +78,21 @@ proof fn groups_add_up(
   }
 }
 
+pub proof fn ordinary_rows_are_present(
+  groups: [Tally],
+  column: [F64],
+  outcomes: [Bool],
+  cuts: [F64],
+) {
+  require groups.size == cuts.size + 2, are_ascending(cuts), row_count(groups) == column.size
+  require groups[0].counts(column, outcomes, cuts, 0, 1)
+
+  claim row_count(groups[1..]) == column.count(value => not value.is_nan())
+
+  prove groups[0].rows == range_list(0, column.size).count(row => column[row].is_nan())
+  prove groups[0].rows == column.count(value => value.is_nan())
+}
+
 // A band and a run of groups that take the same values have the same counts.
 proof fn same_rows(
   tally: Tally,
