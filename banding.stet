@@ -42,6 +42,15 @@ pub spec fn Banding.is_flat(self) -> Bool {
   every number in 2..@bands.size { follows(@bands[number - 1], @bands[number], none) }
 }
 
+// Says that neighbors only have the same rate if they'd be too large as one band.
+pub spec fn Banding.has_no_needless_split(self, limits: Limits) -> Bool {
+  every number in 2..@bands.size {
+    if follows(@bands[number - 1], @bands[number], none) {
+      limits.max_rows is some(most) and @bands[number - 1].rows + @bands[number].rows > most
+    }
+  }
+}
+
 // Says that each band's counts are those of the rows that the cut points put in it.
 pub spec fn Banding.describes(self, column: [F64], outcomes: [Bool]) -> Bool {
   are_ascending(@cuts)

@@ -7,10 +7,11 @@
 
 part proofs/merge
 
-import ./errors { squared_error }
+import ./errors { joining_keeps_error, squared_error }
 import ./limits { Limits, Trend }
 import ./plan {
-  Plan, Span, error_of, is_best, is_better, is_merging, last_level, level, levels_follow_trend,
+  Plan, Span, error_of, is_allowed, is_best, is_better, is_merging, last_level, level,
+  levels_follow_trend, rows_in,
 }
 import ./tally { Tally, event_count, row_count }
 

@@ -4,14 +4,17 @@ pub module
 
 must only panic explicitly
 
+part proofs/riskbands
+
 import ./banding {
-  banding_for, merging_keeps_counts, ordinary_rows_are_present, plan_holds_against,
-  search_has_weighed,
+  banding_for, comes_from, cuts_have_values_above, merging_keeps_counts, ordinary_rows_are_present,
+  plan_holds_against, search_has_weighed,
 }
 import ./cuts { are_ascending, band_number }
-import ./groups { fine_cuts }
+import ./groups { fine_cuts, has_few_values, separates_all }
 import ./limits
-import ./merge { best_plan }
+import ./merge { best_has_no_needless_split, best_plan }
+import ./plan { Plan, is_best }
 import ./stability
 import ./tally { row_count, tally_by_band }
 
@@ -72,6 +75,7 @@ export fn fit(column: [F64], outcomes: [Bool], limits: Limits) -> Banding fails 
   claim if succeeds { result.meets(limits) }
   claim if succeeds { row_count(result.bands) == column.size }
   claim if succeeds { (result.trend is none) == result.is_flat() }
+  claim if succeeds { result.has_no_needless_split(limits) }
   claim if succeeds {
     every cut in result.cuts { column.has(cut) }
   }
@@ -94,28 +98,33 @@ export fn fit(column: [F64], outcomes: [Bool], limits: Limits) -> Banding fails 
     }
   }
 
+  // With few enough values, the same goes for cutting at any of them.
+  claim if input_problem(column, outcomes, limits) is none
+      and has_few_values(column, limits.fine_groups) {
+    every other: Banding {
+      if is_choice(other, column, column, outcomes, limits) {
+        succeeds and not other.is_better_than(result)
+      }
+    }
+  }
+
   if column.size != outcomes.size { fail :lengths_differ }
   if not limits.are_valid() { fail :invalid_limits }
   if column.count(value => not value.is_nan()) < limits.min_rows { fail :too_few_rows }
 
   fine = fine_cuts(column, limits.fine_groups)
   groups = tally_by_band(column, outcomes, fine)
-  prove row_count(groups[1..]) == column.count(value => not value.is_nan()) by {
-    ordinary_rows_are_present(groups, column, outcomes, fine)
-  }
-
   best = best_plan(groups[1..], limits)
-  prove every other: Banding {
-    if is_choice(other, fine, column, outcomes, limits) {
-      best is some(plan) and plan_holds_against(plan, other)
-    }
-  } by {
-    search_has_weighed(other, best, limits, fine, groups, column, outcomes)
+  proof {
+    ordinary_rows_are_present(groups, column, outcomes, fine)
+    search_weighs_every_choice(best, limits, fine, groups, column, outcomes)
+    fine_cuts_lose_no_choice(limits, fine, column, outcomes)
   }
 
   plan = best else fail :no_bands_fit
   found = banding_for(plan, fine, groups, limits)
   proof merging_keeps_counts(found, plan, limits, fine, groups, column, outcomes)
+  proof every_split_is_needed(found, plan, groups[1..], limits)
   found
 }
 

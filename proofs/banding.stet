@@ -239,3 +239,22 @@ pub proof fn search_has_weighed(
     }
   }
 }
+
+// The last band isn't empty, so no cut point is the column's largest value.
+pub proof fn cuts_have_values_above(
+  banding: Banding,
+  limits: Limits,
+  column: [F64],
+  outcomes: [Bool],
+) {
+  require banding.describes(column, outcomes), banding.meets(limits), limits.min_rows >= 1
+
+  claim every cut in banding.cuts {
+    any value in column { cut < value }
+  }
+
+  last = banding.cuts.size + 1
+  prove banding.bands[last].rows >= 1
+    and banding.bands[last].counts(column, outcomes, banding.cuts, last, last + 1)
+  prove any row in 0..column.size { band_number(banding.cuts, column[row]) == last }
+}

@@ -235,3 +235,41 @@ proof fn bands_need_groups(spans: [Span], groups: [Tally], limits: Limits, trend
 
   prove every at in 0..spans.size { spans[at].end > at }
 }
+
+// If two neighbors with the same rate could be joined, that would give as low an error in fewer
+// bands.
+pub proof fn best_has_no_needless_split(plan: Plan, at: Int, groups: [Tally], limits: Limits) {
+  require is_best(plan, groups, limits), plan.is_complete(groups, limits)
+  require limits.trend is none or limits.trend == plan.trend
+  require 1 <= at < plan.spans.size, plan.spans[at - 1].tally.has_same_rate(plan.spans[at].tally)
+
+  claim limits.max_rows is some(most)
+    and plan.spans[at - 1].tally.rows + plan.spans[at].tally.rows > most
+
+  spans = plan.spans
+  lower = spans[at - 1]
+  upper = spans[at]
+  prove spans == spans[..at - 1] + [lower, upper] + spans[at + 1..]
+  prove lower.tally.rows + upper.tally.rows <= rows_in(spans)
+  tally = Tally {
+    rows: lower.tally.rows + upper.tally.rows,
+    events: lower.tally.events + upper.tally.events,
+  }
+
+  joined = Span { start: lower.start, end: upper.end, tally }
+  rival = spans[..at - 1] + [joined] + spans[at + 1..]
+  joining_keeps_error(lower.tally, upper.tally, tally)
+  prove is_better(rival, spans)
+  prove joined.adds_up(groups)
+  if at > 1 {
+    levels_follow_trend(spans[at - 2].tally, lower.tally, plan.trend)
+    levels_follow_trend(spans[at - 2].tally, tally, plan.trend)
+  }
+
+  if at + 1 < spans.size {
+    levels_follow_trend(upper.tally, spans[at + 1].tally, plan.trend)
+    levels_follow_trend(tally, spans[at + 1].tally, plan.trend)
+  }
+
+  prove if limits.allows_size(tally.rows) { is_allowed(rival, groups, limits, plan.trend) }
+}
