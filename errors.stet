@@ -34,8 +34,7 @@ pub spec fn rate(band: Tally) -> Int {
   band.events * (exact_one() / band.rows)
 }
 
-// This is what's left of `events * (1 - rate)^2 + (rows - events) * rate^2` when it's multiplied
-// out.
+// Adds up (outcome - rate)^2 over the band's rows.
 pub spec fn squared_error(band: Tally) -> Int {
   opaque
 

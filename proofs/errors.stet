@@ -30,6 +30,16 @@ proof fn unit_is_multiple(rows: Int) {
   division_is_unique(exact_one(), rows, factorial_without(Size.largest(), rows), 0)
 }
 
+// The short formula is the real one: an event is off by 1 - rate, and any other row by the rate.
+pub proof fn error_is_a_sum_of_squares(band: Tally) {
+  spec miss = exact_one() - rate(band)
+
+  claim squared_error(band) * exact_one()
+    == band.events * miss * miss + (band.rows - band.events) * rate(band) * rate(band)
+
+  multiply_both_sides(rate(band) * band.rows, band.events * exact_one(), miss)
+}
+
 // Comparing rates in that unit is the same as comparing them as fractions.
 pub proof fn rates_compare(a: Tally, b: Tally) {
   require a.rows > 0, b.rows > 0
