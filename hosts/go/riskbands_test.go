@@ -97,6 +97,39 @@ func TestEachLimitReachesTheLibrary(t *testing.T) {
 	expectEqual(t, column, before)
 }
 
+func TestARequiredTrendIsKeptAgainstTheData(t *testing.T) {
+	column, outcomes := sample(2, 1, 9)
+	for trend, want := range map[Trend]Banding{
+		NoTrend: {Cuts: []float64{2}, Bands: []Band{{}, {20, 3}, {10, 9}}, Trend: Rising},
+		Falling: {Bands: []Band{{}, {30, 12}}, Trend: NoTrend},
+	} {
+		banding, err := Fit(column, outcomes, Limits{MinRows: 1, Trend: trend})
+		expectError(t, err, nil)
+		expectEqual(t, banding, want)
+	}
+}
+
+func TestFineGroupsDefaultsToOneHundred(t *testing.T) {
+	// Only the first of 200 values is an event, and the first fine group has two of them.
+	column, outcomes := make([]float64, 200), make([]bool, 200)
+	for row := range column {
+		column[row] = float64(row + 1)
+	}
+	outcomes[0] = true
+	banding, err := Fit(column, outcomes, Limits{MinRows: 1})
+	expectError(t, err, nil)
+	expectEqual(t, banding.Cuts, []float64{2})
+}
+
+// Three falling bands, cut at 1 and 3, have exactly the same squared error as the two that win.
+func TestATieGoesToFewerBands(t *testing.T) {
+	column := []float64{1, 1, 1, 2, 2, 2, 3, 3, 3, 3, 3, 4}
+	outcomes := []bool{true, true, false, false, false, false, true, true, true, true, false, false}
+	banding, err := Fit(column, outcomes, Limits{MinRows: 1})
+	expectError(t, err, nil)
+	expectEqual(t, banding, Banding{Cuts: []float64{2}, Bands: []Band{{}, {6, 2}, {6, 4}}, Trend: Rising})
+}
+
 func TestRefusedFitChangesNothing(t *testing.T) {
 	column, outcomes := sample(1, 5)
 	before := slices.Clone(column)
