@@ -104,6 +104,7 @@ fn error_fraction(bands: [Tally]) -> (big.Integer, big.Integer) {
 
   var numerator = big.Integer.from_int(0), denominator = big.Integer.from_int(1)
   for at, band in bands {
+    // The fraction is exactly the error of the bands so far.
     invariant is_fraction(total_error(bands[..at]), numerator.value(), denominator.value())
 
     proof fraction_grows(total_error(bands[..at]), numerator.value(), denominator.value(), band)

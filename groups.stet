@@ -67,8 +67,8 @@ pub fn fine_cuts(column: [F64], max_groups: Int) -> List<F64> {
 
   var cuts = List<F64>()
   for at, position in positions {
-    invariant are_ascending(cuts)
-    invariant cuts.size <= at and has_cuts_at(cuts, values, positions[..at])
+    // Skipping a repeated position loses no cut point.
+    invariant are_ascending(cuts) and cuts.size <= at and has_cuts_at(cuts, values, positions[..at])
     invariant every cut in cuts {
       any done in positions[..at] { 0 < done < values.size and cut == values[done - 1] }
     }
@@ -78,18 +78,9 @@ pub fn fine_cuts(column: [F64], max_groups: Int) -> List<F64> {
     // Adding 0.0 turns -0.0 into 0.0, so that the order of the rows can't show in a cut point.
     cut = values[position - 1] + 0.0
     prove cut == values[position - 1] and every earlier in cuts { earlier <= cut }
-    if cuts.last() is some(last) and last >= cut {
-      prove cuts.has(values[position - 1])
-      continue
-    }
+    if cuts.last() is some(last) and last >= cut { continue }
 
-    spec before = cuts
     cuts.push(cut)
-    prove every done in positions[..at] {
-      if 0 < done < values.size { before.has(values[done - 1]) and cuts.has(values[done - 1]) }
-    }
-
-    prove cuts.has(values[position - 1])
   }
 
   prove every cut in cuts { values.has(cut) and cut < values[values.size - 1] }
@@ -133,8 +124,6 @@ fn positions_of_each_value(sorted: [F64], max_groups: Int) -> List<Size>? {
     invariant positions.size < max_groups
       and positions.size < at
       and every position in positions { position < at }
-    invariant are_edges_in_order(sorted, positions)
-      and has_every_edge(sorted[..min(at, sorted.size)], positions)
     invariant if sorted.size > 0 {
       seen.size == positions.size + 1
         and are_ascending(seen)
@@ -166,10 +155,7 @@ fn even_positions(sorted: [F64], group_count: Int) -> List<Size> {
     ideal = Int(i128(sorted.size) * group / group_count)
     start = sorted.partition_point(value => value < sorted[ideal])
     end = sorted.partition_point(value => value <= sorted[ideal])
-    prove start <= ideal < end and is_edge(sorted, start) and is_edge(sorted, end)
-    prove every inside in start + 1..end { not is_edge(sorted, inside) }
     nearer = if ideal - start <= end - ideal { start } else { end }
-    prove is_nearest_edge(sorted, ideal, nearer)
     positions.push(nearer)
   }
 

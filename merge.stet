@@ -65,7 +65,6 @@ fn best_with_trend(groups: [Tally], limits: Limits, trend: Trend) -> Plan? {
 
     // The best plan so far is always one that the caller could use.
     invariant if best is some(plan) { plan.is_complete(groups, limits) and plan.trend == trend }
-    invariant if done == 0 { not round.frontiers[0].is_empty() }
     invariant if done > 0 and limits.allows_size(row_count(groups)) { best is not none }
 
     frontiers = List.filled_by(groups.size + 1, end => round.next_frontier(end, groups, limits))
@@ -163,6 +162,8 @@ fn frontier_of(take plans: List<Plan>) -> List<Plan> {
   for at, plan in take plans {
     invariant is_in_order(frontier)
     invariant every kept in frontier { sorted[..at].has(kept) }
+
+    // A plan is only dropped for one that has as low an error, and leaves as much room.
     invariant every seen in sorted[..at] {
       has_match(frontier, error_of(seen.spans), last_level(seen.spans, seen.trend))
     }

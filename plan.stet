@@ -1,9 +1,6 @@
 // A plan merges the first fine groups, or all of them, into bands.
 
-import ./errors {
-  Estimate, compare_errors, estimates_compare, joining_keeps_error, rate, rates_compare,
-  squared_error, total_error,
-}
+import ./errors { Estimate, compare_errors, joining_keeps_error, rate, squared_error, total_error }
 import ./limits { Limits, Trend }
 import ./tally { Tally, event_count, row_count }
 
@@ -71,8 +68,6 @@ pub proof fn levels_follow_trend(lower: Tally, upper: Tally, trend: Trend) {
   require lower.rows > 0, upper.rows > 0
 
   claim trend.allows(lower, upper) == (level(lower, trend) <= level(upper, trend))
-
-  rates_compare(lower, upper)
 }
 
 pub fn Plan.last_tally(self) -> Tally {
@@ -83,10 +78,6 @@ pub fn Plan.last_tally(self) -> Tally {
 
 pub fn Plan.allows_next(self, band: Tally) -> Bool {
   claim if band.rows > 0 { result == @has_room_for(band) }
-
-  proof if not @spans.is_empty() and band.rows > 0 {
-    levels_follow_trend(@last_tally(), band, @trend)
-  }
 
   @spans.is_empty() or @trend.allows(@last_tally(), band)
 }
@@ -141,7 +132,6 @@ pub fn Plan.beats(self, best: Plan?) -> Bool {
   claim if best is some(other) { result == is_better(@spans, other.spans) } else { result }
 
   other = best else return true
-  proof estimates_compare(@estimate, error_of(@spans), other.estimate, error_of(other.spans))
   if @estimate.is_below(other.estimate) { return true }
   if other.estimate.is_below(@estimate) { return false }
 

@@ -179,6 +179,16 @@ export fn fit_and_recode(edit column: [F64], outcomes: [Bool], limits: Limits) -
   }
 
   found = fit(column, outcomes, limits)
+
+  // Recoding keeps the values' order, whatever the cut points are.
+  prove every a in 0..column.size {
+    every b in 0..column.size {
+      if column[a] <= column[b] {
+        band_number(found.cuts, column[a]) <= band_number(found.cuts, column[b])
+      }
+    }
+  }
+
   recode(edit column, found.cuts)
   found
 }

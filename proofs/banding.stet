@@ -40,7 +40,6 @@ pub proof fn merging_keeps_counts(
     } else {
       span = plan.spans[number - 1]
       groups_add_up(groups, column, outcomes, fine_cuts, span.start + 1, span.end + 1)
-      prove groups[1..][span.start..span.end] == groups[span.start + 1..span.end + 1]
       prove band.counts(column, outcomes, fine_cuts, span.start + 1, span.end + 1)
       same_rows(
         band,
@@ -89,7 +88,6 @@ pub proof fn ordinary_rows_are_present(
 
   claim row_count(groups[1..]) == column.count(value => not value.is_nan())
 
-  prove groups[0].rows == range_list(0, column.size).count(row => column[row].is_nan())
   prove groups[0].rows == column.count(value => value.is_nan())
 }
 
@@ -141,13 +139,6 @@ spec fn spans_of(banding: Banding, fine_cuts: [F64], count: Int) -> [Span] {
   spans_of(banding, fine_cuts, count - 1) + [last]
 }
 
-proof fn fine_cut_ends_its_group(fine_cuts: [F64], cut: F64) {
-  require are_ascending(fine_cuts), fine_cuts.has(cut)
-
-  claim 1 <= band_number(fine_cuts, cut) <= fine_cuts.size
-    and fine_cuts[band_number(fine_cuts, cut) - 1] == cut
-}
-
 proof fn band_is_a_run_of_groups(
   banding: Banding,
   number: Int,
@@ -166,9 +157,6 @@ proof fn band_is_a_run_of_groups(
 
   claim span.adds_up(groups[1..])
 
-  if number > 1 { fine_cut_ends_its_group(fine_cuts, banding.cuts[number - 2]) }
-  if number <= banding.cuts.size { fine_cut_ends_its_group(fine_cuts, banding.cuts[number - 1]) }
-  prove span.start < span.end
   prove every value in column {
     (span.start + 1 <= band_number(fine_cuts, value) < span.end + 1)
       == (band_number(banding.cuts, value) == number)
@@ -176,8 +164,8 @@ proof fn band_is_a_run_of_groups(
 
   prove span.tally.counts(column, outcomes, banding.cuts, number, number + 1)
   prove span.tally.counts(column, outcomes, fine_cuts, span.start + 1, span.end + 1)
+
   groups_add_up(groups, column, outcomes, fine_cuts, span.start + 1, span.end + 1)
-  prove groups[1..][span.start..span.end] == groups[span.start + 1..span.end + 1]
 }
 
 proof fn same_tallies_same_error(banding: Banding, spans: [Span]) {
@@ -185,8 +173,6 @@ proof fn same_tallies_same_error(banding: Banding, spans: [Span]) {
     every at, span in spans { banding.bands[at + 1] == span.tally }
 
   claim banding.error() == error_of(spans)
-
-  prove banding.bands[1..] == spans.map(span => span.tally)
 }
 
 // Says that the banding is what the search's result gives.
@@ -226,18 +212,9 @@ pub proof fn search_has_weighed(
     band_is_a_run_of_groups(other, at + 1, span, fine_cuts, groups, column, outcomes)
   }
 
-  prove every span in spans { limits.allows_size(span.tally.rows) }
-  prove every at in 1..spans.size { trend.allows(spans[at - 1].tally, spans[at].tally) }
   prove is_allowed(spans, groups[1..], limits, trend)
   same_tallies_same_error(other, spans)
-  if best is some(plan) {
-    prove plan.holds_against(spans, trend)
-    prove every found: Banding {
-      if comes_from(found, plan) { not other.is_better_than(found) }
-    } by {
-      same_tallies_same_error(found, plan.spans)
-    }
-  }
+  if best is some(plan) { prove plan.holds_against(spans, trend) }
 }
 
 // The last band isn't empty, so no cut point is the column's largest value.
@@ -254,7 +231,5 @@ pub proof fn cuts_have_values_above(
   }
 
   last = banding.cuts.size + 1
-  prove banding.bands[last].rows >= 1
-    and banding.bands[last].counts(column, outcomes, banding.cuts, last, last + 1)
   prove any row in 0..column.size { band_number(banding.cuts, column[row]) == last }
 }

@@ -27,7 +27,6 @@ proof fn unit_is_multiple(rows: Int) {
   claim exact_one() / rows * rows == exact_one()
 
   factorial_is_multiple(Size.largest(), rows)
-  division_is_unique(exact_one(), rows, factorial_without(Size.largest(), rows), 0)
 }
 
 // The short formula is the real one: an event is off by 1 - rate, and any other row by the rate.
@@ -36,22 +35,6 @@ pub proof fn error_is_a_sum_of_squares(band: Tally) {
 
   claim squared_error(band) * exact_one()
     == band.events * miss * miss + (band.rows - band.events) * rate(band) * rate(band)
-
-  multiply_both_sides(rate(band) * band.rows, band.events * exact_one(), miss)
-}
-
-// Comparing rates in that unit is the same as comparing them as fractions.
-pub proof fn rates_compare(a: Tally, b: Tally) {
-  require a.rows > 0, b.rows > 0
-
-  claim (rate(a) <= rate(b)) == (a.events * b.rows <= b.events * a.rows)
-  claim (rate(a) >= rate(b)) == (a.events * b.rows >= b.events * a.rows)
-
-  prove rate(a) * (a.rows * b.rows) == a.events * b.rows * exact_one()
-  prove rate(b) * (a.rows * b.rows) == b.events * a.rows * exact_one()
-
-  scaling_keeps_order(rate(a), rate(b), a.rows * b.rows)
-  scaling_keeps_order(a.events * b.rows, b.events * a.rows, exact_one())
 }
 
 // Joining two bands that have the same rate changes neither the rate nor the error.
@@ -61,9 +44,6 @@ pub proof fn joining_keeps_error(a: Tally, b: Tally, joined: Tally) {
 
   claim rate(joined) == rate(a) and rate(joined) == rate(b)
   claim squared_error(joined) == squared_error(a) + squared_error(b)
-
-  rates_compare(a, b)
-  rates_compare(a, joined)
 }
 
 proof fn rounding_is_close(band: Tally, rounded: Int) {
@@ -75,21 +55,8 @@ proof fn rounding_is_close(band: Tally, rounded: Int) {
   claim squared_error(band) * fixed_point_one <= (rounded * others + others) * exact_one()
 
   mul_monotonic(rounded * band.rows, fixed_point_one * band.events, exact_one())
-  mul_monotonic(fixed_point_one * band.events, (rounded + 1) * band.rows, exact_one())
-  scaling_keeps_order(rounded * exact_one(), rate(band) * fixed_point_one, band.rows)
-  scaling_keeps_order((rounded + 1) * exact_one(), rate(band) * fixed_point_one, band.rows)
   mul_monotonic(rounded * exact_one(), rate(band) * fixed_point_one, others)
   mul_monotonic(rate(band) * fixed_point_one, (rounded + 1) * exact_one(), others)
-}
-
-pub proof fn estimates_compare(a: Estimate, a_error: Int, b: Estimate, b_error: Int) {
-  require a.holds(a_error), b.holds(b_error)
-
-  claim if a.is_below(b) { a_error < b_error }
-  claim if b.is_below(a) { b_error < a_error }
-
-  scaling_keeps_order(a.high, b.low, exact_one())
-  scaling_keeps_order(b.high, a.low, exact_one())
 }
 
 spec fn is_fraction(error: Int, numerator: Int, denominator: Int) -> Bool {
@@ -104,13 +71,6 @@ proof fn fraction_grows(error: Int, numerator: Int, denominator: Int, band: Tall
     numerator * band.rows + denominator * band.events * (band.rows - band.events),
     denominator * band.rows,
   )
-
-  multiply_both_sides(error * denominator, numerator * exact_one(), band.rows)
-  multiply_both_sides(
-    rate(band) * band.rows,
-    band.events * exact_one(),
-    denominator * (band.rows - band.events),
-  )
 }
 
 proof fn fractions_compare(a: Int, a_top: Int, a_bottom: Int, b: Int, b_top: Int, b_bottom: Int) {
@@ -118,9 +78,4 @@ proof fn fractions_compare(a: Int, a_top: Int, a_bottom: Int, b: Int, b_top: Int
 
   claim (a < b) == (a_top * b_bottom < b_top * a_bottom)
   claim (a == b) == (a_top * b_bottom == b_top * a_bottom)
-
-  multiply_both_sides(a * a_bottom, a_top * exact_one(), b_bottom)
-  multiply_both_sides(b * b_bottom, b_top * exact_one(), a_bottom)
-  scaling_keeps_order(a, b, a_bottom * b_bottom)
-  scaling_keeps_order(a_top * b_bottom, b_top * a_bottom, exact_one())
 }

@@ -67,12 +67,6 @@ proof fn nearest_edges_are_in_order(sorted: [F64], positions: [Size], group_coun
   require 1 <= group_count <= sorted.size, are_nearest_to_even(sorted, positions, group_count)
 
   claim are_edges_in_order(sorted, positions)
-
-  prove every at in 1..positions.size { positions[at - 1] <= positions[at] } by {
-    ideals_are_close(sorted.size, at, group_count)
-    prove is_nearest_edge(sorted, ideal_position(sorted.size, at, group_count), positions[at - 1])
-    prove is_nearest_edge(sorted, ideal_position(sorted.size, at + 1, group_count), positions[at])
-  }
 }
 
 // If no position is between the edges `start` and `end`, then no ideal position was nearer to the
@@ -97,15 +91,6 @@ proof fn ideals_stay_before(
   if group > 0 {
     ideals_stay_before(sorted, positions, group_count, start, middle, end, group - 1)
     ideals_are_close(sorted.size, group - 1, group_count)
-    if group < group_count {
-      prove is_nearest_edge(
-        sorted,
-        ideal_position(sorted.size, group, group_count),
-        positions[group - 1],
-      )
-    } else {
-      prove ideal_position(sorted.size, group, group_count) == sorted.size
-    }
   }
 }
 
@@ -143,10 +128,8 @@ proof fn mixed_group_is_small(
   middle = position_of(sorted, low, true)
   end = position_of(sorted, high, true)
   prove start < middle < end and is_edge(sorted, middle)
-  prove every position in positions { position <= start or position >= end }
   prove sorted[..start].count(value => low <= value <= high) == 0
   prove sorted[end..].count(value => low <= value <= high) == 0
-  prove sorted == sorted[..start] + sorted[start..end] + sorted[end..]
   prove sorted.count(value => low <= value <= high) <= end - start
   if end - start > 2 * sorted.size.ceil_div(group_count) {
     ideals_stay_before(sorted, positions, group_count, start, middle, end, group_count)
@@ -159,7 +142,4 @@ proof fn each_value_is_cut_off(sorted: [F64], positions: [Size], cuts: [F64], lo
   require has_cuts_at(cuts, sorted, positions), has_every_edge(sorted, positions)
 
   claim cuts.has(low)
-
-  end = position_of(sorted, low, true)
-  prove 0 < end < sorted.size and sorted[end - 1] == low and sorted[end - 1] < sorted[end]
 }

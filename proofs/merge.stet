@@ -67,13 +67,6 @@ proof fn first_round_misses_nothing(round: Round, groups: [Tally], limits: Limit
   require round.is_sound(groups, limits), round.band_count == 0, round.frontiers[0].size == 1
 
   claim round.misses_nothing(groups, limits)
-
-  prove every end, frontier in round.frontiers {
-    is_in_order(frontier) and matches_all(frontier, groups, end, limits, round.trend, 0, 0)
-  } by {
-    unfold matches_all(frontier, groups, end, limits, round.trend, 0, 0)
-    prove if end == 0 { has_match(frontier, 0, 0) }
-  }
 }
 
 // No band is empty, so none starts at `end`.
@@ -88,8 +81,6 @@ proof fn nothing_starts_at_end(
   require band_count >= 1
 
   claim matches_all(plans, groups, end, limits, trend, band_count, end)
-
-  unfold matches_all(plans, groups, end, limits, trend, band_count, end)
 }
 
 // No merging ends with a band of the wrong size.
@@ -105,9 +96,6 @@ proof fn wrong_size_is_no_loss(
   require matches_all(plans, groups, span.end, limits, trend, band_count, span.start + 1)
 
   claim matches_all(plans, groups, span.end, limits, trend, band_count, span.start)
-
-  unfold matches_all(plans, groups, span.end, limits, trend, band_count, span.start)
-  unfold matches_all(plans, groups, span.end, limits, trend, band_count, span.start + 1)
 }
 
 // A merging that ends with `span` begins with one that the earlier frontier matches. That match may
@@ -135,10 +123,7 @@ proof fn last_usable_is_enough(
 
   start = rival[..rival.size - 1]
   prove rival[rival.size - 1].tally == span.tally
-  prove is_merging(start, groups, span.start, limits, trend)
   prove error_of(rival) == error_of(start) + squared_error(span.tally)
-  unfold matches_all(earlier, groups, span.start, limits, trend, rival.size - 1, 0)
-  prove has_match(earlier, error_of(start), last_level(start, trend))
   if rival.size > 1 {
     levels_follow_trend(rival[rival.size - 2].tally, span.tally, trend)
   }
@@ -181,13 +166,8 @@ proof fn one_more_start(
   } by {
     if last_start(rival) == span.start {
       last_usable_is_enough(earlier, usable, rival, groups, span, limits, round.trend)
-    } else {
-      unfold matches_all(before, groups, span.end, limits, round.trend, band_count, span.start + 1)
-      prove has_match(before, error_of(rival), last_level(rival, round.trend))
     }
   }
-
-  unfold matches_all(after, groups, span.end, limits, round.trend, band_count, span.start)
 }
 
 // A frontier that matches each candidate matches all that they do.
@@ -206,9 +186,6 @@ proof fn thinning_is_no_loss(
   }
 
   claim matches_all(frontier, groups, end, limits, trend, band_count, 0)
-
-  unfold matches_all(candidates, groups, end, limits, trend, band_count, 0)
-  unfold matches_all(frontier, groups, end, limits, trend, band_count, 0)
 }
 
 // The last plan on the last frontier is the best that has this many bands.
