@@ -50,21 +50,11 @@ pub fn fine_cuts(column: [F64], max_groups: Int) -> List<F64> {
   var values = column.filter(value => not value.is_nan())
   values.sort()
 
-  prove is_in_order(values) and values.size == column.count(value => not value.is_nan())
-  prove every value in values { column.has(value) }
-  prove every value in column { value.is_nan() or values.has(value) }
+  prove is_sorted_copy(values, column)
   each_value = positions_of_each_value(values, max_groups)
   prove if each_value is none { not has_few_values(column, max_groups) }
-  spec is_each = each_value is not none
+  spec has_each = each_value is not none
   positions = each_value else even_positions(values, max_groups)
-  prove if is_each {
-    has_every_edge(values, positions)
-  } else {
-    are_nearest_to_even(values, positions, max_groups)
-      and positions.size == max_groups - 1
-      and max_groups <= values.size
-  }
-
   var cuts = List<F64>()
   for at, position in positions {
     // Skipping a repeated position loses no cut point.
@@ -84,23 +74,10 @@ pub fn fine_cuts(column: [F64], max_groups: Int) -> List<F64> {
   }
 
   prove every cut in cuts { values.has(cut) and cut < values[values.size - 1] }
-  prove every low in column {
-    every high in column {
-      if low < high and is_each { cuts.has(low) }
-    }
-  } by {
-    each_value_is_cut_off(values, positions, cuts, low, high)
-  }
-
-  prove every low in column {
-    every high in column {
-      if low < high and not is_each and every cut in cuts { not (low <= cut < high) } {
-        column.count(value => low <= value <= high) <= 2 * values.size.ceil_div(max_groups)
-      }
-    }
-  } by {
-    mixed_group_is_small(values, positions, cuts, max_groups, low, high)
-    prove column.count(value => low <= value <= high) == values.count(value => low <= value <= high)
+  proof if has_each {
+    every_value_is_cut_off(column, values, positions, cuts, max_groups)
+  } else {
+    every_mixed_group_is_small(column, values, positions, cuts, max_groups)
   }
 
   cuts
@@ -155,8 +132,7 @@ fn even_positions(sorted: [F64], group_count: Int) -> List<Size> {
     ideal = Int(i128(sorted.size) * group / group_count)
     start = sorted.partition_point(value => value < sorted[ideal])
     end = sorted.partition_point(value => value <= sorted[ideal])
-    nearer = if ideal - start <= end - ideal { start } else { end }
-    positions.push(nearer)
+    positions.push(if ideal - start <= end - ideal { start } else { end })
   }
 
   proof nearest_edges_are_in_order(sorted, positions, group_count)

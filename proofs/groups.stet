@@ -8,6 +8,14 @@ spec fn is_in_order(sorted: [F64]) -> Bool {
   }
 }
 
+spec fn is_sorted_copy(sorted: [F64], column: [F64]) -> Bool {
+  is_in_order(sorted)
+    and is_permutation(sorted, column.filter(value => not value.is_nan()))
+    and sorted.size == column.count(value => not value.is_nan())
+    and (every value in sorted { column.has(value) })
+    and every value in column { value.is_nan() or sorted.has(value) }
+}
+
 // Says that the position isn't inside a run of equal values.
 spec fn is_edge(sorted: [F64], position: Int) -> Bool {
   0 <= position <= sorted.size
@@ -142,4 +150,51 @@ proof fn each_value_is_cut_off(sorted: [F64], positions: [Size], cuts: [F64], lo
   require has_cuts_at(cuts, sorted, positions), has_every_edge(sorted, positions)
 
   claim cuts.has(low)
+}
+
+proof fn every_value_is_cut_off(
+  column: [F64],
+  sorted: [F64],
+  positions: [Size],
+  cuts: [F64],
+  group_count: Int,
+) {
+  require is_sorted_copy(sorted, column), group_count >= 1
+  require has_cuts_at(cuts, sorted, positions), has_every_edge(sorted, positions)
+
+  claim separates_all(cuts, column) and are_even(cuts, column, group_count)
+
+  prove every low in column {
+    every high in column {
+      if low < high { cuts.has(low) }
+    }
+  } by {
+    each_value_is_cut_off(sorted, positions, cuts, low, high)
+  }
+}
+
+proof fn every_mixed_group_is_small(
+  column: [F64],
+  sorted: [F64],
+  positions: [Size],
+  cuts: [F64],
+  group_count: Int,
+) {
+  require is_sorted_copy(sorted, column)
+  require has_cuts_at(cuts, sorted, positions), are_edges_in_order(sorted, positions)
+  require 1 <= group_count <= sorted.size, positions.size == group_count - 1
+  require are_nearest_to_even(sorted, positions, group_count)
+
+  claim are_even(cuts, column, group_count)
+
+  prove every low in column {
+    every high in column {
+      if low < high and every cut in cuts { not (low <= cut < high) } {
+        column.count(value => low <= value <= high) <= 2 * sorted.size.ceil_div(group_count)
+      }
+    }
+  } by {
+    mixed_group_is_small(sorted, positions, cuts, group_count, low, high)
+    prove column.count(value => low <= value <= high) == sorted.count(value => low <= value <= high)
+  }
 }
