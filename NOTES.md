@@ -20,7 +20,7 @@ SPEC.md is silent on these. Each line says what the library does until the owner
 - The limits and the trend apply only to ordinary bands. Band 0 is always reported, even if it's empty.
 - A fit is refused if fewer values are present than the minimum size, as in an empty or wholly missing column.
 - Neighboring bands only have the same rate if the maximum size forces a split. If all have the same rate, the result has no trend.
-- Squared errors are compared exactly. If two bandings have the same, the one with fewer bands wins, and then the rising one.
+- Squared errors are compared exactly. If two bandings have the same, the one with fewer bands wins, and then the rising one. Among any that still tie, the choice is arbitrary, but the same rows always give the same one.
 - A cut point is always a value from the column, and the order of the rows makes no difference.
 - Bands only end where fine groups do. So a tight maximum size can be refused although finer groups would meet it, and the error suggests more of them. If there are no more distinct values than `FineGroups`, each has its own group.
 - Infinities are ordinary values, and -0 equals 0. If -infinity gets a band of its own then it's a cut point, which Go's JSON encoder refuses to write.

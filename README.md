@@ -77,24 +77,36 @@ A missing value is a NaN, and goes in band 0. Ordinary bands count up from 1, an
 | `Trend` | `Rising` or `Falling` | Whichever fits better |
 
 ## How it works
-The values are split into fine groups of about equal size (groups.stet). Dynamic programming merges neighbors into the bands that predict the outcomes with the least squared error, within the limits (merge.stet). Drift is the population stability index over all the bands (stability.stet). riskbands.stet has the calls, and their claims.
+The values are split into fine groups of about equal size (groups.stet). Dynamic programming merges neighbors into the bands that predict the outcomes with the least squared error, within the limits (merge.stet). Errors are compared exactly, so rounding never settles a tie (errors.stet). Drift is the population stability index over all the bands (stability.stet). riskbands.stet has the calls and their claims, and proofs/ has the lemmas.
 
-On one core, ten million rows take about 0.3 s to fit, and a hundred million take 4 s to fit and recode. A fit needs about 16 bytes a row beside the column. Merging grows with the square of `FineGroups`: it takes a few milliseconds by default, and up to 2 s and 1 GB for 1,000 groups and 20 bands.
+On one core, ten million rows take about 0.3 s to fit, and a hundred million take 4 s to fit and recode. A fit needs about 16 bytes a row beside the column. Merging grows with the square of `FineGroups`: it takes a few milliseconds by default, and about 2 s and up to 1 GB for 1,000 groups and 20 bands.
 
 ## What's proved
-For every input:
+For every input to the Stet calls:
 - Equal values share a band, and a larger value is never in a lower one. Band 0 has all the missing values, and nothing else.
 - Every ordinary band meets the minimum and maximum size, and there are no more than `MaxBands`.
-- Outcome rates, compared as exact fractions, never go against the reported trend, or against the one that you asked for.
+- Outcome rates, compared as exact fractions, never go against the reported trend, or against the one that you asked for. There's no trend exactly when all the rates are equal.
 - Each band's reported counts are those of the rows that get its number, and the rows add up to the column's length. Drift counts the later rows just as exactly.
-- A refused call leaves the column as it was.
-- A fit with valid input is never refused if the values that are present would meet the limits as one band.
+- The bands are the best. No other merging of the fine groups that meets the limits and keeps to a trend has a lower squared error, compared exactly. On a tie, none has fewer bands, and then a falling one never wins over a rising one.
+- Neighboring bands only have the same rate if they'd be over the maximum size as one.
+- Every cut point is a value from the column.
+- If there are no more distinct values than `FineGroups`, each has its own group, so no choice of cut points among the values is better. Otherwise a group that has different values in it has at most twice an even share of the rows, with that share rounded up.
+- A fit is refused for the reason that it gives. With sound input, that can only be that no merging of the fine groups meets the limits, and never happens if the values that are present would meet them as one band.
+- `FitAndRecode` gives just what `Fit` does, and recodes by the cut points that it returns. A refused call leaves the column as it was.
+- Drift is exactly zero if every band has the share of the rows that it had. The index is the sum of the contributions, added in order, and each is worked out from its own band's counts.
 - The library's own code has no overflow, bad index or integer division by zero.
 
-The proofs rely on the claims of Stet's standard library, such as those of its sort.
+Where the proofs stop:
+- They rely on the claims of Stet's own libraries, such as those of its sort and its big integers.
+- "Best" is among the fine groups. With more distinct values than groups, a cut inside a group could be better, or could meet limits that were refused.
+- They say nothing about time or memory, or about a call that runs out of memory.
 
 ## What's only tested
-- That the bands are the best ones, and that `ErrNoBandsFit` means that no merging of the fine groups meets the limits. Small cases are compared with trying every merging.
-- That the fine groups are about even.
-- The drift index's arithmetic.
+- The formula for a band's contribution to drift: that it's the population stability index's, that it's finite and never negative, and that a change in spread makes the index positive.
+- That the order of the rows makes no difference.
 - All the Go code, including calls from many goroutines at once and a column of ten million rows.
+
+As a check on the claims themselves, tests/best.tests also compares fits of up to 1,000 rows with trying every set of cut points.
+
+## What's checked at run time
+A call stops with `ErrStopped` if a column to be recoded shares memory with another argument.
