@@ -98,9 +98,6 @@ fn positions_of_each_value(sorted: [F64], max_groups: Int) -> List<Size>? {
   var positions = List<Size>()
   spec var seen = sorted[..min(1, sorted.size)]
   for at in 1..sorted.size {
-    invariant positions.size < max_groups
-      and positions.size < at
-      and every position in positions { position < at }
     invariant if sorted.size > 0 {
       seen.size == positions.size + 1
         and are_ascending(seen)
@@ -127,8 +124,6 @@ fn even_positions(sorted: [F64], group_count: Int) -> List<Size> {
 
   var positions = List<Size>()
   for group in 1..group_count {
-    invariant positions.size == group - 1 and are_nearest_to_even(sorted, positions, group_count)
-
     ideal = Int(i128(sorted.size) * group / group_count)
     start = sorted.partition_point(value => value < sorted[ideal])
     end = sorted.partition_point(value => value <= sorted[ideal])

@@ -160,6 +160,7 @@ fn frontier_of(take plans: List<Plan>) -> List<Plan> {
 
   var frontier = List<Plan>()
   for at, plan in take plans {
+    // The next round's binary search relies on this order.
     invariant is_in_order(frontier)
     invariant every kept in frontier { sorted[..at].has(kept) }
 

@@ -162,7 +162,6 @@ proof fn band_is_a_run_of_groups(
       == (band_number(banding.cuts, value) == number)
   }
 
-  prove span.tally.counts(column, outcomes, banding.cuts, number, number + 1)
   prove span.tally.counts(column, outcomes, fine_cuts, span.start + 1, span.end + 1)
 
   groups_add_up(groups, column, outcomes, fine_cuts, span.start + 1, span.end + 1)

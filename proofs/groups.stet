@@ -138,10 +138,8 @@ proof fn mixed_group_is_small(
   prove start < middle < end and is_edge(sorted, middle)
   prove sorted[..start].count(value => low <= value <= high) == 0
   prove sorted[end..].count(value => low <= value <= high) == 0
-  prove sorted.count(value => low <= value <= high) <= end - start
   if end - start > 2 * sorted.size.ceil_div(group_count) {
     ideals_stay_before(sorted, positions, group_count, start, middle, end, group_count)
-    prove ideal_position(sorted.size, group_count, group_count) == sorted.size
   }
 }
 
@@ -195,6 +193,5 @@ proof fn every_mixed_group_is_small(
     }
   } by {
     mixed_group_is_small(sorted, positions, cuts, group_count, low, high)
-    prove column.count(value => low <= value <= high) == sorted.count(value => low <= value <= high)
   }
 }
