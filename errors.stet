@@ -68,7 +68,7 @@ pub fn Estimate.with_band(self, band: Tally) -> Estimate {
   rounded = fixed_point_one * band.events / band.rows
   others = band.rows - band.events
   proof rounding_is_close(band, rounded)
-  Estimate { low: @low + rounded * others, high: @high + rounded * others + others }
+  Estimate { low: @low + rounded * others, high: @high + (rounded + 1) * others }
 }
 
 // Returns true if this error is sure to be the lower of the two.
