@@ -6,6 +6,7 @@ import (
 	"math/rand/v2"
 	"slices"
 	"testing"
+	"time"
 )
 
 // staircase makes distinct values below 1, of which 2% are missing. The outcome rate is 0.1 up to
@@ -60,6 +61,36 @@ func TestTenMillionRows(t *testing.T) {
 	drift, err := MeasureDrift(before, banding)
 	expectError(t, err, nil)
 	expectEqual(t, drift.Index, 0)
+}
+
+// expectSpareBandsAreCheap fits with no limit on the bands, and with room for just those that were
+// found, or the default if that's more. The two have to agree, and take a similar time.
+func expectSpareBandsAreCheap(t *testing.T, column []float64, outcomes []bool, limits Limits) {
+	t.Helper()
+	timedFit := func(maxBands int) (Banding, time.Duration, error) {
+		limits.MaxBands = maxBands
+		start := time.Now()
+		banding, err := Fit(column, outcomes, limits)
+		return banding, time.Since(start), err
+	}
+
+	// A busy machine can slow any one call, so the best of a few tries counts.
+	slowdown := math.Inf(1)
+	for range 5 {
+		unlimited, unlimitedTime, unlimitedErr := timedFit(math.MaxInt)
+		limited, limitedTime, limitedErr := timedFit(max(len(unlimited.Bands)-1, 5))
+		expectEqual(t, unlimited, limited)
+		expectError(t, unlimitedErr, limitedErr)
+		if slowdown = min(slowdown, float64(unlimitedTime)/float64(limitedTime)); slowdown < 10 {
+			return
+		}
+	}
+	t.Errorf("with %+v, lifting MaxBands gives the same answer %.0f times as slowly", limits, slowdown)
+}
+
+func TestUnlimitedBandsAreCheapIfMinRowsOnlyAllowsFive(t *testing.T) {
+	column, outcomes := staircase(10_000)
+	expectSpareBandsAreCheap(t, column, outcomes, Limits{MinRows: 1_900, FineGroups: 1_500})
 }
 
 // In each of these, most plans tie with another, so the search has to compare them exactly.
