@@ -93,6 +93,37 @@ func TestUnlimitedBandsAreCheapIfMinRowsOnlyAllowsFive(t *testing.T) {
 	expectSpareBandsAreCheap(t, column, outcomes, Limits{MinRows: 1_900, FineGroups: 1_500})
 }
 
+// The data may be what keeps the bands few, or any of the limits, or no bands may fit at all.
+func TestUnlimitedBandsAreCheapWheneverFewAreFound(t *testing.T) {
+	const groups, rowsEach = 200, 20
+	const rows = groups * rowsEach
+	for seed := range uint64(40) {
+		t.Run(fmt.Sprint("seed ", seed), func(t *testing.T) {
+			random := rand.New(rand.NewPCG(seed, 0))
+
+			// The rate has a few levels, in any order. Each group has its level exactly, or by chance.
+			levels := random.Perm(rowsEach)[:1+random.IntN(4)]
+			isExact := random.IntN(2) == 0
+			column, outcomes := make([]float64, rows), make([]bool, rows)
+			for row := range rows {
+				draw := row % rowsEach
+				if !isExact {
+					draw = random.IntN(rowsEach)
+				}
+				column[row] = float64(row / rowsEach)
+				outcomes[row] = draw < levels[row*len(levels)/rows]
+			}
+
+			expectSpareBandsAreCheap(t, column, outcomes, Limits{
+				MinRows:    []int{1, rows / 50, rows / 5}[random.IntN(3)],
+				MaxRows:    []int{0, 0, rows / 2, rows / 4}[random.IntN(4)],
+				FineGroups: groups,
+				Trend:      []Trend{NoTrend, Rising, Falling}[random.IntN(3)],
+			})
+		})
+	}
+}
+
 // In each of these, most plans tie with another, so the search has to compare them exactly.
 func BenchmarkTies(b *testing.B) {
 	const groups, rowsEach = 400, 400
