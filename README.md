@@ -79,7 +79,7 @@ A missing value is a NaN, and goes in band 0. Ordinary bands count up from 1, an
 ## How it works
 The values are split into fine groups of about equal size (groups.stet). Dynamic programming merges neighbors into the bands that predict the outcomes with the least squared error, within the limits (merge.stet). Errors are compared exactly, so rounding never settles a tie (errors.stet). Drift is the population stability index over all the bands (stability.stet). riskbands.stet has the calls and their claims, and proofs/ has the lemmas.
 
-On one core, ten million rows take about 0.3 s to fit, and a hundred million take 4 s to fit and recode. A fit needs about 16 bytes a row beside the column. Merging grows with the square of `FineGroups`: it takes a few milliseconds by default, and about 2 s and up to 1 GB for 1,000 groups and 20 bands.
+On one core, ten million rows take about 0.3 s to fit, and a hundred million take 4 s to fit and recode. A fit needs about 16 bytes a row beside the column. Merging grows with the square of `FineGroups`: it takes a few milliseconds by default, and about 2 s and up to 1 GB for 1,000 groups and 20 bands. The search stops once more bands can't help, so for no limit on their number, pass `math.MaxInt` as `MaxBands`.
 
 ## What's proved
 For every input to the Stet calls:
@@ -104,6 +104,7 @@ Where the proofs stop:
 ## What's only tested
 - The formula for a band's contribution to drift: that it's the population stability index's, that it's finite and never negative, and that a change in spread makes the index positive.
 - That the order of the rows makes no difference.
+- That a `MaxBands` that isn't reached costs little time.
 - All the Go code, including calls from many goroutines at once and a column of ten million rows.
 
 As a check on the claims themselves, tests/best.tests also compares fits of up to 1,000 rows with trying every set of cut points.

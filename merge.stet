@@ -3,7 +3,8 @@
 // Each round adds one band to the plans of the round before. Whether a band may be added depends on
 // the rate of the plan's last band, so one best plan for each end isn't enough. Instead each end
 // has a frontier: the plans that no other beats on both error and room left for the next rate.
-// With g groups and b bands, that takes about b * g^2 * log g steps.
+// The search ends at the limit on bands, or once a round gains nothing. With g groups and b rounds,
+// it takes about b * g^2 * log g steps.
 
 part proofs/merge
 
@@ -68,7 +69,15 @@ fn best_with_trend(groups: [Tally], limits: Limits, trend: Trend) -> Plan? {
     invariant if done > 0 and limits.allows_size(row_count(groups)) { best is not none }
 
     frontiers = List.filled_by(groups.size + 1, end => round.next_frontier(end, groups, limits))
-    round = Round { trend, band_count: done + 1, frontiers }
+    next = Round { trend, band_count: done + 1, frontiers }
+
+    // If one more band gains nothing anywhere, then nor can several.
+    if not next.gains_on(round, groups, limits) {
+      proof more_bands_are_no_better(best, round, next, groups, limits)
+      return best
+    }
+
+    round = next
     proof last_plan_is_best(round, groups, limits)
     if round.frontiers[groups.size].last() is some(plan) and plan.beats(best) { best = plan }
   }
@@ -134,6 +143,25 @@ fn Round.next_frontier(self, end: Size, groups: [Tally], limits: Limits) -> List
   frontier = frontier_of(candidates)
   proof thinning_is_no_loss(all, frontier, groups, end, limits, @trend, @band_count + 1)
   frontier
+}
+
+// Returns true if a plan beats all of the earlier round's that have the same end, and that leave as
+// much room for the next rate.
+fn Round.gains_on(self, earlier: Round, groups: [Tally], limits: Limits) -> Bool {
+  proved require @is_sound(groups, limits) and earlier.is_sound(groups, limits)
+  proved require @trend == earlier.trend and @band_count > earlier.band_count
+
+  claim result or earlier.matches(self)
+
+  for end, frontier in @frontiers {
+    rivals = earlier.frontiers[end]
+    for plan in frontier {
+      roomy = rivals.partition_point(rival => rival.allows_next(plan.last_tally()))
+      if plan.beats(rivals[..roomy].last()) { return true }
+    }
+  }
+
+  false
 }
 
 // Orders the plans by their last bands' rates, and keeps those that beat all that come before.

@@ -204,6 +204,86 @@ proof fn last_plan_is_best(round: Round, groups: [Tally], limits: Limits) {
   unfold matches_all(frontier, groups, groups.size, limits, round.trend, round.band_count, 0)
 }
 
+// Says that each plan of the other round has a match in this one, at the same end.
+spec fn Round.matches(self, other: Round) -> Bool {
+  @frontiers.size == other.frontiers.size and every end, frontier in other.frontiers {
+    every plan in frontier {
+      has_match(@frontiers[end], error_of(plan.spans), last_level(plan.spans, plan.trend))
+    }
+  }
+}
+
+// A longer merging begins with one that the round matches. That match and the merging's last band
+// make a rival for the next round, so the round matches that too.
+proof fn longer_merging_is_matched(
+  rival: [Span],
+  end: Int,
+  round: Round,
+  next: Round,
+  groups: [Tally],
+  limits: Limits,
+) {
+  require round.is_sound(groups, limits), round.misses_nothing(groups, limits)
+  require next.is_sound(groups, limits), next.misses_nothing(groups, limits)
+  require next.trend == round.trend, next.band_count == round.band_count + 1, round.matches(next)
+  require is_merging(rival, groups, end, limits, round.trend), limits.min_rows >= 1
+  require round.band_count <= rival.size <= Size.max_items()
+
+  claim has_match(round.frontiers[end], error_of(rival), last_level(rival, round.trend))
+
+  trend = round.trend
+  if rival.size == round.band_count {
+    unfold matches_all(round.frontiers[end], groups, end, limits, trend, round.band_count, 0)
+    return
+  }
+
+  start = rival[..rival.size - 1]
+  last = rival[rival.size - 1]
+  longer_merging_is_matched(start, last.start, round, next, groups, limits)
+  earlier = round.frontiers[last.start]
+  at = earlier.find_where(plan => {
+    error_of(plan.spans) <= error_of(start)
+      and last_level(plan.spans, plan.trend) <= last_level(start, trend)
+  }) else return
+
+  plan = earlier[at]
+  shorter = plan.spans + [last]
+  if not plan.spans.is_empty() {
+    levels_follow_trend(rival[rival.size - 2].tally, last.tally, trend)
+    levels_follow_trend(plan.spans[plan.spans.size - 1].tally, last.tally, trend)
+  }
+
+  prove is_merging(shorter, groups, end, limits, trend)
+  prove error_of(rival) == error_of(start) + squared_error(last.tally)
+  prove error_of(shorter) <= error_of(rival)
+  unfold matches_all(next.frontiers[end], groups, end, limits, trend, next.band_count, 0)
+  prove has_match(next.frontiers[end], error_of(shorter), last_level(shorter, trend))
+}
+
+proof fn more_bands_are_no_better(
+  best: Plan?,
+  round: Round,
+  next: Round,
+  groups: [Tally],
+  limits: Limits,
+) {
+  require round.is_sound(groups, limits), round.misses_nothing(groups, limits)
+  require next.is_sound(groups, limits), next.misses_nothing(groups, limits)
+  require next.trend == round.trend, next.band_count == round.band_count + 1, round.matches(next)
+  require is_unbeaten(best, groups, limits, round.trend, round.band_count), limits.min_rows >= 1
+
+  claim is_unbeaten(best, groups, limits, round.trend, limits.max_bands)
+
+  prove every rival: List<Span> {
+    if is_merging(rival, groups, groups.size, limits, round.trend)
+        and rival.size > round.band_count {
+      best is some(plan) and not is_better(rival, plan.spans)
+    }
+  } by {
+    longer_merging_is_matched(rival, groups.size, round, next, groups, limits)
+  }
+}
+
 // Each band takes a group, so later rounds would find nothing.
 proof fn bands_need_groups(spans: [Span], groups: [Tally], limits: Limits, trend: Trend) {
   require is_merging(spans, groups, groups.size, limits, trend)
