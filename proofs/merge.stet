@@ -250,13 +250,10 @@ proof fn longer_merging_is_matched(
   shorter = plan.spans + [last]
   if not plan.spans.is_empty() {
     levels_follow_trend(rival[rival.size - 2].tally, last.tally, trend)
-    levels_follow_trend(plan.spans[plan.spans.size - 1].tally, last.tally, trend)
   }
 
   prove is_merging(shorter, groups, end, limits, trend)
-  prove error_of(rival) == error_of(start) + squared_error(last.tally)
   prove error_of(shorter) <= error_of(rival)
-  unfold matches_all(next.frontiers[end], groups, end, limits, trend, next.band_count, 0)
   prove has_match(next.frontiers[end], error_of(shorter), last_level(shorter, trend))
 }
 
