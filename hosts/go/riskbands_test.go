@@ -173,14 +173,34 @@ func TestGoroutinesMayCallAtOnce(t *testing.T) {
 	group.Wait()
 }
 
+func storeAndLoad[T any](t *testing.T, value T) (loaded T) {
+	t.Helper()
+	stored, err := json.Marshal(value)
+	if err != nil {
+		t.Fatalf("storing %+v: %v", value, err)
+	}
+	if err := json.Unmarshal(stored, &loaded); err != nil {
+		t.Fatalf("loading %s: %v", stored, err)
+	}
+	return loaded
+}
+
+// The logarithm of no wait at all is -infinity.
+func TestBandsOfLogWaitsCanBeStored(t *testing.T) {
+	column, outcomes := sample(0, 3, 8)
+	for row := range column {
+		column[row] = math.Log(column[row] - 1)
+	}
+	banding, err := FitAndRecode(column, outcomes, Limits{MinRows: 10})
+	expectError(t, err, nil)
+	expectEqual(t, storeAndLoad(t, banding).Cuts, []float64{math.Inf(-1), 0})
+}
+
 func TestDriftOfAStoredBanding(t *testing.T) {
 	column, outcomes := sample(1, 5)
 	fitted, err := Fit(column, outcomes, Limits{MinRows: 1})
 	expectError(t, err, nil)
-	stored, err := json.Marshal(fitted)
-	expectError(t, err, nil)
-	var banding Banding
-	expectError(t, json.Unmarshal(stored, &banding), nil)
+	banding := storeAndLoad(t, fitted)
 
 	drift, err := MeasureDrift(column, banding)
 	expectError(t, err, nil)
