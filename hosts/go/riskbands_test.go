@@ -4,6 +4,7 @@ import (
 	"encoding/json"
 	"errors"
 	"math"
+	"math/rand/v2"
 	"reflect"
 	"slices"
 	"sync"
@@ -194,6 +195,35 @@ func TestBandsOfLogWaitsCanBeStored(t *testing.T) {
 	banding, err := FitAndRecode(column, outcomes, Limits{MinRows: 10})
 	expectError(t, err, nil)
 	expectEqual(t, storeAndLoad(t, banding).Cuts, []float64{math.Inf(-1), 0})
+}
+
+func TestEveryResultComesBackFromJSONAsItWas(t *testing.T) {
+	// A job may well keep the banding in a record of its own.
+	type record struct {
+		Name string
+		Banding
+		Drift Drift
+	}
+
+	random := rand.New(rand.NewPCG(5, 6))
+	for range 2000 {
+		values := []float64{
+			nan, math.Inf(-1), math.Inf(1), -math.MaxFloat64, math.MaxFloat64, math.Copysign(0, -1),
+			math.SmallestNonzeroFloat64, 0.1, math.Float64frombits(random.Uint64()),
+		}
+		column, outcomes := []float64{1}, []bool{true}
+		for range random.IntN(30) {
+			column = append(column, values[random.IntN(len(values))])
+			outcomes = append(outcomes, random.IntN(2) == 0)
+		}
+
+		banding, err := Fit(column, outcomes, Limits{MinRows: 1})
+		expectError(t, err, nil)
+		drift, err := MeasureDrift(values, banding)
+		expectError(t, err, nil)
+		kept := record{"wait", banding, drift}
+		expectEqual(t, storeAndLoad(t, kept), kept)
+	}
 }
 
 func TestDriftOfAStoredBanding(t *testing.T) {
