@@ -23,6 +23,6 @@ SPEC.md is silent on these. Each line says what the library does until the owner
 - Squared errors are compared exactly. If two bandings have the same, the one with fewer bands wins, and then the rising one. Among any that still tie, the choice is arbitrary, but the same rows always give the same one.
 - A cut point is always a value from the column, and the order of the rows makes no difference.
 - Bands only end where fine groups do. So a tight maximum size can be refused although finer groups would meet it, and the error suggests more of them. If there are no more distinct values than `FineGroups`, each has its own group.
-- Infinities are ordinary values, and -0 equals 0. If -infinity gets a band of its own then it's a cut point, which Go's JSON encoder refuses to write.
+- Infinities are ordinary values, and -0 equals 0. If -infinity gets a band of its own then it's a cut point, which is stored in JSON as the string "-Infinity".
 - Later values outside the fitted range go in the first or last ordinary band.
 - In the drift index, a band's share counts as at least 0.0001, so an empty band gives a finite index. An empty later column is refused.

@@ -66,7 +66,7 @@ func main() {
 	fmt.Println(later) // [1 2 3 3 0]
 }
 ```
-A missing value is a NaN, and goes in band 0. Ordinary bands count up from 1, and each includes its upper cut point. `Fit` finds the bands without touching the column. A `Banding` is plain data, which you can store. Measure drift before you recode, since the library can't tell band numbers from values.
+A missing value is a NaN, and goes in band 0. Ordinary bands count up from 1, and each includes its upper cut point. `Fit` finds the bands without touching the column. A `Banding` is plain data, which you can store, as with `json.Marshal`. Measure drift before you recode, since the library can't tell band numbers from values.
 
 | Limit | What it sets | If it's left out |
 |-|-|-|

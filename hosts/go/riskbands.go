@@ -62,8 +62,8 @@ func (band Band) Rate() float64 {
 
 // Banding is the result of a fit. It's plain data, which the job may store and use again later.
 type Banding struct {
-	Cuts  []float64 // The highest value of each ordinary band but the last.
-	Bands []Band    // Bands[n] is band number n, so Bands[MissingBand] comes first.
+	Cuts  Cuts   // The highest value of each ordinary band but the last.
+	Bands []Band // Bands[n] is band number n, so Bands[MissingBand] comes first.
 	Trend Trend
 }
 

@@ -197,6 +197,24 @@ func TestBandsOfLogWaitsCanBeStored(t *testing.T) {
 	expectEqual(t, storeAndLoad(t, banding).Cuts, []float64{math.Inf(-1), 0})
 }
 
+func TestCutsAreStoredAsNumbersUnlessInfinite(t *testing.T) {
+	for text, cuts := range map[string]Cuts{
+		`null`:                       nil,
+		`[0.1,31,1e+300]`:            {0.1, 31, 1e300},
+		`["-Infinity",0,"Infinity"]`: {math.Inf(-1), 0, math.Inf(1)},
+	} {
+		stored, err := json.Marshal(cuts)
+		expectError(t, err, nil)
+		expectEqual(t, string(stored), text)
+		expectEqual(t, storeAndLoad(t, cuts), cuts)
+	}
+	for _, text := range []string{`["31"]`, `["NaN"]`, `[1e999]`, `31`} {
+		if json.Unmarshal([]byte(text), new(Cuts)) == nil {
+			t.Errorf("%s was loaded as cut points", text)
+		}
+	}
+}
+
 func TestEveryResultComesBackFromJSONAsItWas(t *testing.T) {
 	// A job may well keep the banding in a record of its own.
 	type record struct {
