@@ -6,3 +6,14 @@ stet build --lib c riskbands.stet -o hosts/go/lib
 cd hosts/go
 go vet ./...
 go test -count=1 ./...
+
+# A job in another module can use the package as the README says, even if it vendors its modules.
+package=$PWD
+job=$(mktemp -d)
+trap 'rm -rf "$job"' EXIT
+cp cmd/signups/*.go "$job"
+cd "$job"
+go mod init job
+go mod edit -require riskbands@v0.0.0 -replace "riskbands=$package"
+go mod vendor
+go test -count=1 .
