@@ -9,16 +9,17 @@ import "C"
 
 import (
 	"cmp"
-	_ "embed"
+	"embed"
 	"fmt"
 	"runtime"
 	"unsafe"
 )
 
 // Go's build cache ignores an archive in LDFLAGS, but notices when an embedded file changes.
+// And `go mod vendor` only copies a subfolder's files if they're embedded.
 //
-//go:embed lib/libriskbands.a
-var _ string
+//go:embed lib
+var _ embed.FS
 
 // Fit finds the bands that best predict the outcomes, among those that meet the limits.
 func Fit(column []float64, outcomes []bool, limits Limits) (Banding, error) {
