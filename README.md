@@ -102,7 +102,8 @@ Where the proofs stop:
 - They say nothing about time or memory, or about a call that runs out of memory.
 
 ## What's only tested
-- The formula for a band's contribution to drift: that it's the population stability index's, that it's finite and never negative, and that a change in spread makes the index positive.
+- The formula for a band's contribution to drift: that it's the population stability index's, that it's finite and never negative, and that a change in spread makes the index positive. A share under 0.0001 counts as 0.0001, so a change among only such bands leaves the index at zero.
+- Which reason `Recode` and `MeasureDrift` give for a refusal.
 - That the order of the rows makes no difference.
 - That a `MaxBands` that isn't reached costs little time.
 - All the Go code, including calls from many goroutines at once and a column of ten million rows.

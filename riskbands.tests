@@ -188,6 +188,12 @@ test "any other spread has a positive drift, which is what the formula gives" {
   expect (found.index > 0.0) == not is_same
 }
 
+test "a change among shares that are all under 0.0001 is counted, but isn't in the index" {
+  found = drift([nan] + List.filled(19_999, 1.0), [1.0], [0, 19_999, 1])
+  expect found.bands.map(band => band.rows) == [1, 19_999, 0]
+  expect found.index == 0.0
+}
+
 test "drift says why it's refused" {
   expect drift([], [1.0], [0, 5, 5]) fails :no_later_rows
   expect drift([1.0], [nan], [0, 5, 5]) fails :invalid_cuts
