@@ -6,6 +6,9 @@ SPEC.md is silent on these. Each line says what the library does until the owner
 - **Which bands are best?** Those whose rates predict the outcomes with the least squared error, which are also those with the highest chi-square. Information value is the other usual choice, but it's infinite for a band where nobody, or everybody, abandons.
 - **Should a small difference in rate earn a band?** Today any difference does, while the limits leave room. There's no test of significance, so the minimum size is the only guard against noise.
 - **Does drift include outcome rates?** No. It compares how the rows are spread over the bands, so it needs no outcomes for the later data.
+- **Should a very common value use up fine groups?** Today it does, since groups are spread by rows. If 99.5% of a million waits are zero, all the rest share one group, so a `MinRows` of 500 gives two bands where finer groups give five, with no warning. The alternative is to spread the unused groups over the other values, which would change the cuts of many fits.
+- **Should a fit try finer groups before it's refused?** Today it doesn't. 3,000 distinct values with `MaxRows` 1,010 and `MaxBands` 3 are refused, although three bands of 1,000 would do, and `FineGroups` 300 finds such bands. Trying again by itself would make the time and memory hard to foresee.
+- **Should a fit's memory be capped?** Today nothing limits it, or `FineGroups`. With five bands, 5,000 groups can take 3 GB and 10,000 over 9 GB. A cap would give `ErrStopped` before the job's machine ran short, but someone has to choose its size.
 
 ## Rules that must always hold
 1. Equal values always share a band, and a larger value is never in a lower band.
