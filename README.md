@@ -79,7 +79,7 @@ A missing value is a NaN, and goes in band 0. Ordinary bands count up from 1, an
 ## How it works
 The values are split into fine groups of about equal size (groups.stet). Dynamic programming merges neighbors into the bands that predict the outcomes with the least squared error, within the limits (merge.stet). Errors are compared exactly, so rounding never settles a tie (errors.stet). Drift is the population stability index over all the bands (stability.stet). riskbands.stet has the calls and their claims, and proofs/ has the lemmas.
 
-On one core, ten million rows take about 0.3 s to fit, and a hundred million take 4 s to fit and recode. A fit needs about 16 bytes a row beside the column. Merging grows with the square of `FineGroups`: it takes a few milliseconds by default, about 2 s and up to 1 GB for 1,000 groups and 20 bands, and 3 GB or so for 5,000 groups and 5 bands. Nothing caps that memory. The search stops once more bands can't help, so for no limit on their number, pass `math.MaxInt` as `MaxBands`.
+On one core, ten million rows take about 0.3 s to fit, and a hundred million take 4 s to fit and recode. A fit needs about 16 bytes a row beside the column. Merging grows with the square of `FineGroups`: it takes a few milliseconds by default, about 2 s and up to 1 GB for 1,000 groups and 20 bands, and 3 GB or so for 5,000 groups and 5 bands. Nothing caps that memory. Time and memory also grow with the number of bands, but the search stops once more can't help, so a `MaxBands` that's never reached costs little.
 
 ## What's proved
 For every input to the Stet calls:
