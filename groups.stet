@@ -34,6 +34,40 @@ spec fn are_even(cuts: [F64], column: [F64], group_count: Int) -> Bool {
   }
 }
 
+// Says that the value has more than twice an even share of the rows.
+spec fn is_common(value: F64, column: [F64], group_count: Int) -> Bool {
+  require group_count >= 1
+
+  share = column.count(other => not other.is_nan()).ceil_div(group_count)
+  column.count(other => other == value) > 2 * share
+}
+
+spec fn distinct_count(values: [F64]) -> Int {
+  last = values.last() else return 0
+  earlier = values[..values.size - 1]
+  distinct_count(earlier) + Int(not earlier.has(last))
+}
+
+// Says that a group that has different values in it has no common one, and at most twice the share
+// of the other values. That's their rows over the groups that are left, at two for a common value.
+spec fn are_even_beside_common(cuts: [F64], column: [F64], group_count: Int) -> Bool {
+  require group_count >= 1
+
+  common_rows = column.filter(value => is_common(value, column, group_count))
+  other_rows = column.count(value => not value.is_nan()) - common_rows.size
+  groups_left = group_count - 2 * distinct_count(common_rows)
+  every low in column {
+    every high in column {
+      if low < high and every cut in cuts { not (low <= cut < high) } {
+        not is_common(low, column, group_count)
+          and not is_common(high, column, group_count)
+          and groups_left >= 1
+          and column.count(value => low <= value <= high) <= 2 * other_rows.ceil_div(groups_left)
+      }
+    }
+  }
+}
+
 // Returns the cut points of at most `max_groups` groups, none of which is empty. Each cut point is
 // a value from the column. If there's room, each distinct value has a group of its own.
 pub fn fine_cuts(column: [F64], max_groups: Int) -> List<F64> {
@@ -46,6 +80,7 @@ pub fn fine_cuts(column: [F64], max_groups: Int) -> List<F64> {
 
   claim if has_few_values(column, max_groups) { separates_all(result, column) }
   claim are_even(result, column, max_groups)
+  claim are_even_beside_common(result, column, max_groups)
 
   var values = column.filter(value => not value.is_nan())
   values.sort()

@@ -1,3 +1,5 @@
+import random
+
 fn counting(from: Int, to: Int) -> List<F64> { List.filled_by(to - from + 1, i => F64(from + i)) }
 
 test "distinct values are split evenly, whatever their order" {
@@ -36,4 +38,53 @@ test "no group is empty, and only a single value makes one large" (draws: List<u
     expect not group.is_empty()
     expect group.min() == group.max() or group.size <= 2 * column.size.ceil_div(max_groups)
   }
+}
+
+// Draws a column in which any number of values, anywhere, are far more frequent than the rest.
+fn lumpy_column(edit rng: random.Rng) -> List<F64> {
+  lump_odds = 2 + rng.below(60)
+  var column = List.filled(rng.below(500), F64.nan())
+  for value in counting(1, 1 + rng.below(120)) {
+    most = if rng.below(lump_odds) == 0 { 600 } else { 4 }
+    column.grow_by(1 + rng.below(most), value)
+  }
+
+  rng.shuffle(edit column)
+  column
+}
+
+test "common values stand alone, and the others share the groups that are left" (seed: u64) {
+  var rng = random.new(seed)
+  column = lumpy_column(edit rng)
+  max_groups = 1 + rng.below(60)
+
+  var rows_by_value = Map<Int, Int>()
+  for value in column.filter_map(value => value.to_int()) { rows_by_value.increment(value) }
+  sizes = rows_by_value.values()
+  most = 2 * sizes.sum().ceil_div(max_groups)
+  others = sizes.filter(size => size <= most)
+  share = others.sum().ceil_div(max_groups - 2 * (sizes.size - others.size))
+
+  bounds = [0.0] + fine_cuts(column, max_groups) + [F64.infinity()]
+  expect bounds.size - 1 <= max_groups
+  for at in 1..bounds.size {
+    group = rows_by_value.filter_map((value, size) => {
+      if bounds[at - 1] < F64(value) <= bounds[at] { size } else { none }
+    })
+
+    expect not group.is_empty()
+    if group.size > 1 {
+      expect sizes.size > max_groups
+      expect group.all(size => size <= most) and group.sum() <= 2 * share
+    }
+  }
+}
+
+test "a common value that grows more common changes no group" (seed: u64) {
+  var rng = random.new(seed)
+  others = List.filled_by(300, _ => F64(rng.below(200)))
+  common = F64(rng.below(220) - 10)
+  max_groups = 3 + rng.below(40)
+  expect fine_cuts(others + List.filled(1_000, common), max_groups)
+    == fine_cuts(others + List.filled(10_000, common), max_groups)
 }
