@@ -6,7 +6,6 @@ SPEC.md is silent on these. Each line says what the library does until the owner
 - **Which bands are best?** Those whose rates predict the outcomes with the least squared error, which are also those with the highest chi-square. Information value is the other usual choice, but it's infinite for a band where nobody, or everybody, abandons.
 - **Should a small difference in rate earn a band?** Today any difference does, while the limits leave room. There's no test of significance, so the minimum size is the only guard against noise.
 - **Does drift include outcome rates?** No. It compares how the rows are spread over the bands, so it needs no outcomes for the later data.
-- **Should a very common value use up fine groups?** Today it does, since groups are spread by rows. If 99.5% of a million waits are zero, all the rest share one group, so a `MinRows` of 500 gives two bands where finer groups give five, with no warning. The alternative is to spread the unused groups over the other values, which would change the cuts of many fits.
 - **Should a fit try finer groups before it's refused?** Today it doesn't. 3,000 distinct values with `MaxRows` 1,010 and `MaxBands` 3 are refused, although three bands of 1,000 would do, and `FineGroups` 300 finds such bands. Trying again by itself would make the time and memory hard to foresee.
 - **Should a fit's memory be capped?** Today nothing limits it, or `FineGroups`. With five bands, 5,000 groups can take 3 GB and 10,000 over 9 GB. A cap would give `ErrStopped` before the job's machine ran short, but someone has to choose its size.
 
@@ -18,6 +17,7 @@ SPEC.md is silent on these. Each line says what the library does until the owner
 5. The counts reported for a band are those of the rows that get its number, and they add up exactly to the number of rows.
 6. A call that's refused leaves my column as it was.
 7. Drift counts every later row once, and is zero when the rows are spread as they were.
+8. However common one value is, the other values are grouped as finely as the README says.
 
 ## Other rules
 - The limits and the trend apply only to ordinary bands. Band 0 is always reported, even if it's empty.
@@ -26,6 +26,7 @@ SPEC.md is silent on these. Each line says what the library does until the owner
 - Squared errors are compared exactly. If two bandings have the same, the one with fewer bands wins, and then the rising one. Among any that still tie, the choice is arbitrary, but the same rows always give the same one.
 - A cut point is always a value from the column, and the order of the rows makes no difference.
 - Bands only end where fine groups do. So a tight maximum size can be refused although finer groups would meet it, and the error suggests more of them. If there are no more distinct values than `FineGroups`, each has its own group.
+- Common values are picked once, by the even share of all the rows that have a value. The other values' smaller share doesn't make more of them common.
 - Infinities are ordinary values, and -0 equals 0. If -infinity gets a band of its own then it's a cut point, which is stored in JSON as the string "-Infinity".
 - Later values outside the fitted range go in the first or last ordinary band.
 - In the drift index, a band's share counts as at least 0.0001, so an empty band gives a finite index. An empty later column is refused.

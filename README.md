@@ -77,7 +77,9 @@ A missing value is a NaN, and goes in band 0. Ordinary bands count up from 1, an
 | `Trend` | `Rising` or `Falling` | Whichever fits better |
 
 ## How it works
-The values are split into fine groups of about equal size (groups.stet). Dynamic programming merges neighbors into the bands that predict the outcomes with the least squared error, within the limits (merge.stet). Errors are compared exactly, so rounding never settles a tie (errors.stet). Drift is the population stability index over all the bands (stability.stet). riskbands.stet has the calls and their claims, and proofs/ has the lemmas.
+The values are first split into fine groups (groups.stet). The *even share* is the number of rows that have a value, divided by `FineGroups` and rounded up. A value with more than twice that many rows, such as no wait at all, is *common*, and has a group of its own. The other values are spread evenly over the remaining groups. Their share is their own number of rows, divided by `FineGroups` less two for each common value, and rounded up.
+
+Dynamic programming merges neighbors into the bands that predict the outcomes with the least squared error, within the limits (merge.stet). Errors are compared exactly, so rounding never settles a tie (errors.stet). Drift is the population stability index over all the bands (stability.stet). riskbands.stet has the calls and their claims, and proofs/ has the lemmas.
 
 On one core, ten million rows take about 0.3 s to fit, and a hundred million take 4 s to fit and recode. A fit needs about 16 bytes a row beside the column. Merging grows with the square of `FineGroups`: it takes a few milliseconds by default, about 2 s and up to 1 GB for 1,000 groups and 20 bands, and 3 GB or so for 5,000 groups and 5 bands. Nothing caps that memory. Time and memory also grow with the number of bands, but the search stops once more can't help, so a `MaxBands` that's never reached costs little.
 
@@ -90,7 +92,8 @@ For every input to the Stet calls:
 - The bands are the best. No other merging of the fine groups that meets the limits and keeps to a trend has a lower squared error, compared exactly. On a tie, none has fewer bands, and then a falling one never wins over a rising one.
 - Neighboring bands only have the same rate if they'd be over the maximum size as one.
 - Every cut point is a value from the column.
-- If there are no more distinct values than `FineGroups`, each has its own group, so no choice of cut points among the values is better. Otherwise a group that has different values in it has at most twice an even share of the rows, with that share rounded up.
+- There are at most `FineGroups` groups. If there are no more distinct values than that, each has its own group, so no choice of cut points among the values is better.
+- A common value has a group of its own. A group that has different values in it has at most twice the other values' share, wherever the common values lie and however many there are.
 - A fit is refused for the reason that it gives. With sound input, that can only be that no merging of the fine groups meets the limits, and never happens if the values that are present would meet them as one band.
 - `FitAndRecode` gives just what `Fit` does, and recodes by the cut points that it returns. A refused call leaves the column as it was.
 - Drift is exactly zero if every band has the share of the rows that it had. The index is the sum of the contributions, added in order, and each is worked out from its own band's counts.
@@ -98,13 +101,14 @@ For every input to the Stet calls:
 
 Where the proofs stop:
 - They rely on the claims of Stet's own libraries, such as those of its sort and its big integers.
-- "Best" is among the fine groups. With more distinct values than groups, a cut inside a group could be better, or could meet limits that were refused. That matters most if one value fills nearly the whole column, since the other values then share very few groups.
+- "Best" is among the fine groups. With more distinct values than groups, a cut inside a group could be better, or could meet limits that were refused.
 - They say nothing about time or memory, or about a call that runs out of memory.
 
 ## What's only tested
 - The formula for a band's contribution to drift: that it's the population stability index's, that it's finite and never negative, and that a change in spread makes the index positive. A share under 0.0001 counts as 0.0001, so a change among only such bands leaves the index at zero.
 - Which reason `Recode` and `MeasureDrift` give for a refusal.
 - That the order of the rows makes no difference.
+- Just where the fine groups end, within the sizes that are proved.
 - That a `MaxBands` that isn't reached costs little time.
 - All the Go code, including calls from many goroutines at once and a column of ten million rows.
 

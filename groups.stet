@@ -1,4 +1,5 @@
-// Splits a column into fine groups of about equal size. Bands can only end where a group does.
+// Splits a column into fine groups. A very common value has its own, and the other values share
+// groups of about equal size. Bands can only end where a group does.
 
 part proofs/groups
 
@@ -86,35 +87,67 @@ pub fn fine_cuts(column: [F64], max_groups: Int) -> List<F64> {
   values.sort()
 
   prove is_sorted_copy(values, column)
-  each_value = positions_of_each_value(values, max_groups)
-  prove if each_value is none { not has_few_values(column, max_groups) }
-  spec has_each = each_value is not none
-  positions = each_value else even_positions(values, max_groups)
+  if positions_of_each_value(values, max_groups) is some(positions) {
+    cuts = cuts_at(values, positions)
+    proof every_value_is_cut_off(column, values, positions, cuts, max_groups)
+    return cuts
+  }
+
+  // A cut on each side of a common value adds at most two groups. The other values share the rest.
+  common = values_with_more_rows_than(2 * values.size.ceil_div(max_groups), values)
+  around_common = cuts_at(values, positions_around(values, common))
+  prove has_cuts_around(around_common, values, common)
+  spec all = values
+  values.retain(value => not is_among(common, value))
+  proof groups_are_left(column, all, common, values, max_groups)
+  positions = even_positions(values, max_groups - 2 * common.size)
+  cuts = union(around_common, cuts_at(values, positions))
+  prove has_cuts_around(cuts, all, common)
+  prove every cut in cuts { all.has(cut) and cut < all[all.size - 1] }
+  proof every_mixed_group_is_small(column, all, common, values, positions, cuts, max_groups)
+  cuts
+}
+
+// Returns the cut points that split the values at those positions.
+fn cuts_at(sorted: [F64], positions: [Size]) -> List<F64> {
+  proved require is_in_order(sorted) and are_edges_in_order(sorted, positions)
+
+  claim are_ascending(result) and result.size <= positions.size
+  claim has_cuts_at(result, sorted, positions)
+  claim every cut in result { sorted.has(cut) and cut < sorted[sorted.size - 1] }
+
   var cuts = List<F64>()
   for at, position in positions {
     // Skipping a repeated position loses no cut point.
-    invariant are_ascending(cuts) and cuts.size <= at and has_cuts_at(cuts, values, positions[..at])
+    invariant are_ascending(cuts) and cuts.size <= at and has_cuts_at(cuts, sorted, positions[..at])
     invariant every cut in cuts {
-      any done in positions[..at] { 0 < done < values.size and cut == values[done - 1] }
+      any done in positions[..at] { 0 < done < sorted.size and cut == sorted[done - 1] }
     }
 
-    if position == 0 or position == values.size { continue }
+    if position == 0 or position == sorted.size { continue }
 
     // Adding 0.0 turns -0.0 into 0.0, so that the order of the rows can't show in a cut point.
-    cut = values[position - 1] + 0.0
-    prove cut == values[position - 1] and every earlier in cuts { earlier <= cut }
+    cut = sorted[position - 1] + 0.0
+    prove cut == sorted[position - 1] and every earlier in cuts { earlier <= cut }
     if cuts.last() is some(last) and last >= cut { continue }
 
     cuts.push(cut)
   }
 
-  prove every cut in cuts { values.has(cut) and cut < values[values.size - 1] }
-  proof if has_each {
-    every_value_is_cut_off(column, values, positions, cuts, max_groups)
-  } else {
-    every_mixed_group_is_small(column, values, positions, cuts, max_groups)
-  }
+  cuts
+}
 
+fn union(a: [F64], b: [F64]) -> List<F64> {
+  proved require are_ascending(a) and are_ascending(b)
+
+  claim are_ascending(result) and result.size <= a.size + b.size
+  claim every cut in result { a.has(cut) or b.has(cut) }
+  claim (every cut in a { result.has(cut) }) and every cut in b { result.has(cut) }
+
+  var cuts = a + b
+  cuts.sort()
+  prove is_in_order(cuts)
+  cuts.dedup()
   cuts
 }
 
@@ -149,8 +182,56 @@ fn positions_of_each_value(sorted: [F64], max_groups: Int) -> List<Size>? {
   positions
 }
 
+fn values_with_more_rows_than(most: Int, sorted: [F64]) -> List<F64> {
+  require most >= 0
+  proved require is_in_order(sorted)
+
+  claim are_ascending(result) and every value in result { sorted.has(value) }
+  claim every value in sorted { result.has(value) == has_run_over(most, sorted, value) }
+
+  var found = List<F64>()
+  for at in most..sorted.size {
+    if sorted[at - most] == sorted[at] and found.last() != sorted[at] { found.push(sorted[at]) }
+  }
+
+  found
+}
+
+// Returns the positions where each value's rows start and end.
+fn positions_around(sorted: [F64], values: [F64]) -> List<Size> {
+  proved require is_in_order(sorted) and are_ascending(values)
+
+  claim result.size == 2 * values.size and are_edges_in_order(sorted, result)
+  claim are_around(sorted, result, values)
+
+  var positions = List<Size>()
+  for at, value in values {
+    invariant are_edges_in_order(sorted, positions) and are_around(sorted, positions, values[..at])
+    invariant every position in positions {
+      at > 0 and position <= position_of(sorted, values[at - 1], true)
+    }
+
+    start = sorted.partition_point(other => other < value)
+    end = sorted.partition_point(other => other <= value)
+    prove start == position_of(sorted, value, false) and end == position_of(sorted, value, true)
+    prove start <= end and is_edge(sorted, start) and is_edge(sorted, end)
+    prove every position in positions { position <= start }
+    positions.push(start)
+    positions.push(end)
+  }
+
+  positions
+}
+
+// This is `has`, by binary search.
+fn is_among(ascending: [F64], value: F64) -> Bool {
+  claim if are_ascending(ascending) { result == ascending.has(value) }
+
+  ascending.get(ascending.partition_point(other => other < value)) == value
+}
+
 // Returns evenly spaced positions, each moved to the nearer end of the run of equal values that it
-// falls in. So a very common value, such as no wait at all, is cut off on both sides.
+// falls in.
 fn even_positions(sorted: [F64], group_count: Int) -> List<Size> {
   proved require is_in_order(sorted) and 1 <= group_count <= sorted.size
 

@@ -13,7 +13,7 @@ test "a rare value gets its own group if there's room" {
 }
 
 test "a very common value is cut off on both sides" {
-  expect fine_cuts(counting(1, 40) + List.filled(60, 13.0), 4) == [12.0, 13.0, 15.0]
+  expect fine_cuts(counting(1, 40) + List.filled(60, 13.0), 4) == [12.0, 13.0, 20.0]
 }
 
 test "missing values take no part" {
@@ -87,4 +87,36 @@ test "a common value that grows more common changes no group" (seed: u64) {
   max_groups = 3 + rng.below(40)
   expect fine_cuts(others + List.filled(1_000, common), max_groups)
     == fine_cuts(others + List.filled(10_000, common), max_groups)
+}
+
+test "with no common value, each cut is the nearest to an even split of all the rows" (seed: u64) {
+  var rng = random.new(seed)
+  max_groups = 1 + rng.below(20)
+  sizes = List.filled_by(max_groups + 1 + rng.below(20), _ => 1 + rng.below(9))
+  rows = sizes.sum()
+  if sizes.any(size => size > 2 * rows.ceil_div(max_groups)) { return }
+
+  // The values are 1, 2, 3 and so on, so a cut point is also the number of values up to it.
+  var column = List<F64>(), expected = List<F64>()
+  for at, size in sizes { column.grow_by(size, F64(at + 1)) }
+  rows_up_to = List.filled_by(sizes.size + 1, cut => sizes[..cut].sum())
+  for group in 1..max_groups {
+    ideal = rows * group / max_groups
+    cut = rows_up_to.find_min_by(below => (below - ideal).abs()) else panic("it isn't empty")
+    if 0 < cut < sizes.size { expected.push_unique(F64(cut)) }
+  }
+
+  expect fine_cuts(column, max_groups) == expected
+}
+
+test "a value is only common once it has more than twice an even share" {
+  // The even share is 10 in both.
+  expect fine_cuts(List.filled(20, 0.0) + counting(1, 26), 5) == [0.0, 7.0, 16.0]
+  expect fine_cuts(List.filled(21, 0.0) + counting(1, 25), 5) == [0.0, 8.0, 16.0]
+}
+
+test "the smaller share doesn't make more values common" {
+  // If 3 were common too, the rest would share two groups, and the last cut would be at 15.
+  column = List.filled(1_000, 0.0) + counting(1, 30) + List.filled(70, 3.0)
+  expect fine_cuts(column, 6) == [0.0, 2.0, 3.0, 5.0]
 }

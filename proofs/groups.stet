@@ -161,6 +161,7 @@ proof fn every_value_is_cut_off(
   require has_cuts_at(cuts, sorted, positions), has_every_edge(sorted, positions)
 
   claim separates_all(cuts, column) and are_even(cuts, column, group_count)
+  claim are_even_beside_common(cuts, column, group_count)
 
   prove every low in column {
     every high in column {
@@ -171,27 +172,206 @@ proof fn every_value_is_cut_off(
   }
 }
 
+spec fn has_run_over(most: Int, sorted: [F64], value: F64) -> Bool {
+  most >= 0 and any at in most..sorted.size { sorted[at - most] == value and sorted[at] == value }
+}
+
+proof fn run_has_every_row(most: Int, sorted: [F64], value: F64) {
+  require is_in_order(sorted), most >= 0
+
+  claim has_run_over(most, sorted, value) == (sorted.count(other => other == value) > most)
+
+  start = position_of(sorted, value, false)
+  end = position_of(sorted, value, true)
+  prove start <= end
+  prove sorted[..start].count(other => other == value) == 0
+  prove sorted[end..].count(other => other == value) == 0
+  prove sorted[start..end].count(other => other == value) == end - start
+  prove sorted.count(other => other == value) == end - start
+  prove if end - start > most { sorted[start] == value and sorted[start + most] == value }
+}
+
+// Says that the column's values are split into the common ones, once each, and the others' rows.
+spec fn is_split(sorted: [F64], common: [F64], others: [F64], group_count: Int) -> Bool {
+  group_count >= 1
+    and are_ascending(common)
+    and (every value in common { sorted.has(value) })
+    and (every value in sorted {
+      common.has(value) == has_run_over(2 * sorted.size.ceil_div(group_count), sorted, value)
+    })
+    and identical(others, sorted.filter(value => not common.has(value)))
+}
+
+proof fn rows_add_up(sorted: [F64], values: [F64], most: Int) {
+  require is_strictly_in_order(values)
+  require every value in values { sorted.count(other => other == value) > most }
+
+  claim sorted.count(value => values.has(value)) >= values.size * (most + 1)
+
+  if values.last() is some(last) {
+    earlier = values[..values.size - 1]
+    rows_add_up(sorted, earlier, most)
+    prove not earlier.has(last)
+    prove sorted.count(value => values.has(value))
+      == sorted.count(value => earlier.has(value)) + sorted.count(other => other == last)
+  }
+}
+
+spec fn is_strictly_in_order(values: [F64]) -> Bool {
+  (every value in values { not value.is_nan() }) and every j in 0..values.size {
+    every i in 0..j { values[i] < values[j] }
+  }
+}
+
+proof fn distinct_values_are_listed(rows: [F64], values: [F64]) {
+  require is_strictly_in_order(values), every row in rows { values.has(row) }
+
+  claim distinct_count(rows) == values.count(value => rows.has(value))
+
+  if rows.last() is some(last) {
+    earlier = rows[..rows.size - 1]
+    distinct_values_are_listed(earlier, values)
+    if values.find_where(value => value == last) is some(at) {
+      count_differs_at(values, at, value => rows.has(value), value => earlier.has(value))
+    }
+  }
+}
+
+proof fn common_values_are_found(
+  column: [F64],
+  sorted: [F64],
+  common: [F64],
+  others: [F64],
+  group_count: Int,
+  value: F64,
+) {
+  require is_sorted_copy(sorted, column), is_split(sorted, common, others, group_count)
+
+  claim common.has(value) == is_common(value, column, group_count)
+  claim common.has(value)
+    == (sorted.count(other => other == value) > 2 * sorted.size.ceil_div(group_count))
+
+  run_has_every_row(2 * sorted.size.ceil_div(group_count), sorted, value)
+  prove sorted.count(other => other == value) == column.count(other => other == value)
+}
+
+proof fn groups_are_left(
+  column: [F64],
+  sorted: [F64],
+  common: [F64],
+  others: [F64],
+  group_count: Int,
+) {
+  require is_sorted_copy(sorted, column), is_split(sorted, common, others, group_count)
+  require group_count <= sorted.size, not has_few_values(sorted, group_count)
+
+  spec groups_left = group_count - 2 * common.size
+
+  claim is_in_order(others) and 1 <= groups_left <= others.size
+  claim others.size.ceil_div(groups_left) <= sorted.size.ceil_div(group_count)
+
+  share = sorted.size.ceil_div(group_count)
+  prove every value in common { sorted.count(other => other == value) > 2 * share } by {
+    common_values_are_found(column, sorted, common, others, group_count, value)
+  }
+
+  rows_add_up(sorted, common, 2 * share)
+  prove others.size + common.size * (2 * share + 1) <= sorted.size
+  prove others.size + common.size <= groups_left * share
+  prove groups_left >= 1
+  prove every values: List<F64> {
+    if are_ascending(values) and every value in values { sorted.has(value) } {
+      values.size <= common.size + others.size
+    }
+  } by {
+    prove every value in values { (common + others).has(value) }
+    prove every value in values { (common + others).count(other => other == value) > 0 }
+    rows_add_up(common + others, values, 0)
+  }
+}
+
+spec fn are_around(sorted: [F64], positions: [Size], values: [F64]) -> Bool {
+  every value in values {
+    (any start in positions { start == position_of(sorted, value, false) })
+      and any end in positions { end == position_of(sorted, value, true) }
+  }
+}
+
+spec fn has_cuts_around(cuts: [F64], sorted: [F64], values: [F64]) -> Bool {
+  every value in values {
+    has_cut_at(cuts, sorted, position_of(sorted, value, false))
+      and has_cut_at(cuts, sorted, position_of(sorted, value, true))
+  }
+}
+
+spec fn has_cut_at(cuts: [F64], sorted: [F64], position: Int) -> Bool {
+  not (0 < position < sorted.size) or cuts.has(sorted[position - 1])
+}
+
+proof fn mixed_group_has_no_common(sorted: [F64], common: [F64], cuts: [F64], low: F64, high: F64) {
+  require is_in_order(sorted), sorted.has(low), sorted.has(high), low < high
+  require has_cuts_around(cuts, sorted, common), every value in common { sorted.has(value) }
+  require every cut in cuts { not (low <= cut < high) }
+
+  claim every value in common { not (low <= value <= high) } by {
+    prove has_cut_at(cuts, sorted, position_of(sorted, value, false))
+    prove has_cut_at(cuts, sorted, position_of(sorted, value, true))
+    cases value < high
+  }
+}
+
+proof fn rows_between_are_kept(column: [F64], sorted: [F64], low: F64, high: F64) {
+  require is_permutation(sorted, column.filter(value => not value.is_nan()))
+
+  claim column.count(value => low <= value <= high) == sorted.count(value => low <= value <= high)
+}
+
 proof fn every_mixed_group_is_small(
   column: [F64],
   sorted: [F64],
+  common: [F64],
+  others: [F64],
   positions: [Size],
   cuts: [F64],
   group_count: Int,
 ) {
-  require is_sorted_copy(sorted, column)
-  require has_cuts_at(cuts, sorted, positions), are_edges_in_order(sorted, positions)
-  require 1 <= group_count <= sorted.size, positions.size == group_count - 1
-  require are_nearest_to_even(sorted, positions, group_count)
+  spec groups_left = group_count - 2 * common.size
+
+  require is_sorted_copy(sorted, column), is_split(sorted, common, others, group_count)
+  require is_in_order(others), 1 <= groups_left <= others.size
+  require others.size.ceil_div(groups_left) <= sorted.size.ceil_div(group_count)
+  require has_cuts_around(cuts, sorted, common)
+  require has_cuts_at(cuts, others, positions), are_edges_in_order(others, positions)
+  require positions.size == groups_left - 1, are_nearest_to_even(others, positions, groups_left)
 
   claim are_even(cuts, column, group_count)
+  claim are_even_beside_common(cuts, column, group_count)
+
+  prove every value in column { common.has(value) == is_common(value, column, group_count) } by {
+    common_values_are_found(column, sorted, common, others, group_count, value)
+  }
+
+  common_rows = column.filter(value => is_common(value, column, group_count))
+  filter_same(column, value => is_common(value, column, group_count), value => common.has(value))
+  prove common_rows.size == sorted.count(value => common.has(value))
+  prove others.size == sorted.size - common_rows.size
+  distinct_values_are_listed(common_rows, common)
+  prove every value in common { common_rows.has(value) }
+  prove distinct_count(common_rows) == common.size
 
   prove every low in column {
     every high in column {
       if low < high and every cut in cuts { not (low <= cut < high) } {
-        column.count(value => low <= value <= high) <= 2 * sorted.size.ceil_div(group_count)
+        not common.has(low)
+          and not common.has(high)
+          and column.count(value => low <= value <= high) <= 2 * others.size.ceil_div(groups_left)
       }
     }
   } by {
-    mixed_group_is_small(sorted, positions, cuts, group_count, low, high)
+    mixed_group_has_no_common(sorted, common, cuts, low, high)
+    prove others.has(low) and others.has(high)
+    mixed_group_is_small(others, positions, cuts, groups_left, low, high)
+    prove others.count(value => low <= value <= high) == sorted.count(value => low <= value <= high)
+    rows_between_are_kept(column, sorted, low, high)
   }
 }
