@@ -3,10 +3,6 @@
 ## Open questions
 SPEC.md is silent on these. Each line says what the library does until the owner decides.
 
-- **Which bands are best?** Those whose rates predict the outcomes with the least squared error, which are also those with the highest chi-square. Information value is the other usual choice, but it's infinite for a band where nobody, or everybody, abandons.
-- **Should a small difference in rate earn a band?** Today any difference does, while the limits leave room. There's no test of significance, so the minimum size is the only guard against noise.
-- **Does drift include outcome rates?** No. It compares how the rows are spread over the bands, so it needs no outcomes for the later data.
-- **Should a fit try finer groups before it's refused?** Today it doesn't. 3,000 distinct values with `MaxRows` 1,010 and `MaxBands` 3 are refused, although three bands of 1,000 would do, and `FineGroups` 300 finds such bands. Trying again by itself would make the time and memory hard to foresee.
 - **Should a fit's memory be capped?** Today nothing limits it, or `FineGroups`. With five bands, 5,000 groups can take 3 GB and 10,000 over 9 GB. A cap would give `ErrStopped` before the job's machine ran short, but someone has to choose its size.
 
 ## Rules that must always hold
@@ -22,10 +18,10 @@ SPEC.md is silent on these. Each line says what the library does until the owner
 ## Other rules
 - The limits and the trend apply only to ordinary bands. Band 0 is always reported, even if it's empty.
 - A fit is refused if fewer values are present than the minimum size, as in an empty or wholly missing column.
+- Any difference in rate may earn a band, while the limits leave room. There's no test of significance, so the minimum size is the only guard against noise.
 - Neighboring bands only have the same rate if the maximum size forces a split. If all have the same rate, the result has no trend.
 - Squared errors are compared exactly. If two bandings have the same, the one with fewer bands wins, and then the rising one. Among any that still tie, the choice is arbitrary, but the same rows always give the same one.
 - A cut point is always a value from the column, and the order of the rows makes no difference.
-- Bands only end where fine groups do. So a tight maximum size can be refused although finer groups would meet it, and the error suggests more of them. If there are no more distinct values than `FineGroups`, each has its own group.
 - Common values are picked once, by the even share of all the rows that have a value. The other values' smaller share doesn't make more of them common.
 - Infinities are ordinary values, and -0 equals 0. If -infinity gets a band of its own then it's a cut point, which is stored in JSON as the string "-Infinity".
 - Later values outside the fitted range go in the first or last ordinary band.

@@ -76,10 +76,12 @@ A missing value is a NaN, and goes in band 0. Ordinary bands count up from 1, an
 | `FineGroups` | The most fine groups | 100 |
 | `Trend` | `Rising` or `Falling` | Whichever fits better |
 
+**A tight `MaxRows` can be refused although some bands would meet it.** Bands only end where fine groups do, and a fit doesn't try finer groups before it returns `ErrNoBandsFit`. For example, 3,000 distinct values make 100 groups of 30 rows, which can't be merged into three bands of 990 to 1,010. Raise `FineGroups`, here to 300, or else loosen `MaxRows` or `MaxBands`. More groups won't help if one value alone has more than `MaxRows` rows.
+
 ## How it works
 The values are first split into fine groups (groups.stet). The *even share* is the number of rows that have a value, divided by `FineGroups` and rounded up. A value with more than twice that many rows, such as no wait at all, is *common*, and has a group of its own. The other values are spread evenly over the remaining groups. Their share is their own number of rows, divided by `FineGroups` less two for each common value, and rounded up.
 
-Dynamic programming merges neighbors into the bands that predict the outcomes with the least squared error, within the limits (merge.stet). Errors are compared exactly, so rounding never settles a tie (errors.stet). Drift is the population stability index over all the bands (stability.stet). riskbands.stet has the calls and their claims, and proofs/ has the lemmas.
+Dynamic programming merges neighbors into the bands that predict the outcomes with the least squared error, within the limits (merge.stet). Errors are compared exactly, so rounding never settles a tie (errors.stet). Drift is the population stability index over all the bands, which compares only how the rows are spread, and not their outcomes (stability.stet). riskbands.stet has the calls and their claims, and proofs/ has the lemmas.
 
 On one core, ten million rows take about 0.3 s to fit, and a hundred million take 4 s to fit and recode. A fit needs about 16 bytes a row beside the column. Merging grows with the square of `FineGroups`: it takes a few milliseconds by default, about 2 s and up to 1 GB for 1,000 groups and 20 bands, and 3 GB or so for 5,000 groups and 5 bands. Nothing caps that memory. Time and memory also grow with the number of bands, but the search stops once more can't help, so a `MaxBands` that's never reached costs little.
 

@@ -98,6 +98,16 @@ test "a fit says why it's refused" {
   expect fit(column, outcomes, invalid) fails :invalid_limits
 }
 
+test "a tight maximum size is refused until the caller asks for finer groups" {
+  waits = List.filled_by(3_000, at => F64(at + 1))
+  outcomes = waits.map(wait => wait > 2_000.0)
+  limits = Limits { min_rows: 990, max_rows: 1_010, max_bands: 3 }
+  expect fit(waits, outcomes, limits) fails :no_bands_fit
+
+  found = fit(waits, outcomes, Limits { ..limits, fine_groups: 300 })
+  expect found.cuts.size == 2 and found.bands[3] == Tally { rows: 1_000, events: 1_000 }
+}
+
 test "the order of the rows makes no difference" (rows: List<(F64, Bool)>, spare: u8) {
   limits = Limits { min_rows: 1, fine_groups: 1 + Int(spare % 8) }
   forward = rows + [(0.0, true)]
