@@ -1,6 +1,15 @@
 package riskbands
 
-import "testing"
+import (
+	"errors"
+	"fmt"
+	"math"
+	"math/rand/v2"
+	"slices"
+	"strings"
+	"sync"
+	"testing"
+)
 
 // slope gives each wait from 0 up to the given number that many rows, of which as many as the wait
 // are abandoned. Every band then gains something, so the search keeps the most plans that it can.
@@ -29,4 +38,117 @@ func TestTheDefaultLeavesRoomForTwentyBandsOfAThousandGroups(t *testing.T) {
 		want = append(want, cut)
 	}
 	expectEqual(t, banding.Cuts, want)
+}
+
+// mostlyNoWait has 99,550 waits of 0 and 450 others. Those over 200 are abandoned.
+func mostlyNoWait() (column []float64, outcomes []bool) {
+	column = append(make([]float64, 99_550), slices.Repeat([]float64{200}, 50)...)
+	for wait := range 400 {
+		column = append(column, float64(wait+1))
+	}
+	for _, wait := range column {
+		outcomes = append(outcomes, wait > 200)
+	}
+	return column, outcomes
+}
+
+func TestAFitThatStoppedForMemoryCanBeTriedAgain(t *testing.T) {
+	column, outcomes := mostlyNoWait()
+	before := slices.Clone(column)
+	_, err := FitAndRecode(column, outcomes, Limits{MinRows: 100, MaxMemory: -1})
+	expectError(t, err, ErrInvalidLimits)
+
+	_, err = FitAndRecode(column, outcomes, Limits{MinRows: 100, MaxMemory: 1_000})
+	expectError(t, err, ErrMemoryLimit)
+	expectError(t, err, ErrStopped)
+	if !strings.Contains(fmt.Sprint(err), "lower FineGroups or MaxBands, or raise MaxMemory") {
+		t.Errorf("the error doesn't say what to do: %v", err)
+	}
+	if !slices.Equal(column, before) {
+		t.Fatal("the column has changed")
+	}
+
+	banding, err := FitAndRecode(column, outcomes, Limits{MinRows: 100, MaxMemory: 100_000_000})
+	expectError(t, err, nil)
+	expectEqual(t, banding, Banding{Cuts: Cuts{200}, Bands: []Band{{}, {99_800, 0}, {200, 200}}, Trend: Rising})
+}
+
+func TestNoOtherErrorIsTheOneForMemory(t *testing.T) {
+	column, outcomes := sample(1, 5)
+	_, err := Fit(column, outcomes, Limits{MinRows: 21, MaxMemory: 1})
+	expectEqual(t, err, ErrTooFewRows)
+
+	err = Recode(column, column[:1])
+	expectError(t, err, ErrStopped)
+	expectEqual(t, errors.Is(err, ErrMemoryLimit), false)
+}
+
+// The search for the least limit that's enough stops the fit at many points, and last of all where
+// it holds the most.
+func TestAnyMemoryLimitGivesTheSameAnswerOrChangesNothing(t *testing.T) {
+	isSame := func(a, b float64) bool { return math.Float64bits(a) == math.Float64bits(b) }
+	random := rand.New(rand.NewPCG(7, 8))
+	for range 200 {
+		before, outcomes := staircase(10 + random.IntN([]int{20, 5_000}[random.IntN(2)]))
+		clear(before[:random.IntN(len(before))])
+		limits := Limits{
+			MinRows:    1 + random.IntN(5),
+			MaxRows:    []int{0, 0, len(before) / 2}[random.IntN(3)],
+			MaxBands:   1 + random.IntN(8),
+			FineGroups: 1 + random.IntN(60),
+			Trend:      []Trend{NoTrend, Rising, Falling}[random.IntN(3)],
+			MaxMemory:  math.MaxInt,
+		}
+		recoded := slices.Clone(before)
+		want, wantErr := FitAndRecode(recoded, outcomes, limits)
+		if wantErr == ErrInvalidLimits {
+			continue
+		}
+
+		tooLittle, enough := 0, 1<<22
+		for enough-tooLittle > 1 {
+			limits.MaxMemory = (tooLittle + enough) / 2
+			column := slices.Clone(before)
+			banding, err := FitAndRecode(column, outcomes, limits)
+			if errors.Is(err, ErrMemoryLimit) {
+				tooLittle = limits.MaxMemory
+				expectEqual(t, banding, Banding{})
+				expectEqual(t, slices.EqualFunc(column, before, isSame), true)
+			} else {
+				enough = limits.MaxMemory
+				expectError(t, err, wantErr)
+				expectEqual(t, banding, want)
+				expectEqual(t, slices.EqualFunc(column, recoded, isSame), true)
+			}
+		}
+		if tooLittle == 0 || enough == 1<<22 {
+			t.Fatalf("with %+v, the least memory for %d rows is %d", limits, len(before), enough)
+		}
+	}
+}
+
+// Together, the fits that succeed hold far more than any one of them may.
+func TestEachFitHasItsOwnMemoryLimit(t *testing.T) {
+	column, outcomes := slope(100)
+	want, err := Fit(column, outcomes, Limits{MinRows: 1})
+	expectError(t, err, nil)
+
+	var group sync.WaitGroup
+	for caller := range 16 {
+		group.Add(1)
+		go func() {
+			defer group.Done()
+			for turn := range 20 {
+				if (caller+turn)%2 == 0 {
+					_, err := Fit(column, outcomes, Limits{MinRows: 1, MaxMemory: 1_000_000})
+					expectError(t, err, ErrMemoryLimit)
+				} else {
+					banding, err := Fit(column, outcomes, Limits{MinRows: 1, MaxMemory: 5_000_000})
+					expectError(t, err, nil)
+					expectEqual(t, banding, want)
+				}
+			}
+		}()
+	}
+	group.Wait()
 }

@@ -47,6 +47,10 @@ type Limits struct {
 	FineGroups int
 
 	Trend Trend
+
+	// MaxMemory is the most bytes that the fit may hold at a time, beside the column and the
+	// outcomes. Zero means 2 GiB plus 32 bytes for each row of the column.
+	MaxMemory int
 }
 
 // Band counts the rows in a band, and how many of them had the outcome true.
@@ -98,3 +102,8 @@ var (
 // ErrStopped means that the library couldn't finish a call, as when it runs out of memory or a
 // column shares memory with another argument.
 var ErrStopped = errors.New("riskbands: the call stopped")
+
+// ErrMemoryLimit means that a fit needed more than MaxMemory. The fit has changed nothing, and has
+// given its memory back. This error also counts as ErrStopped.
+var ErrMemoryLimit = fmt.Errorf("%w: the fit needs more memory than its limit; "+
+	"lower FineGroups or MaxBands, or raise MaxMemory", ErrStopped)

@@ -139,6 +139,7 @@ func TestRefusedFitChangesNothing(t *testing.T) {
 		{MinRows: 1, MaxRows: -1}:    ErrInvalidLimits,
 		{MinRows: 1, MaxBands: -1}:   ErrInvalidLimits,
 		{MinRows: 1, FineGroups: -1}: ErrInvalidLimits,
+		{MinRows: 1, MaxMemory: -1}:  ErrInvalidLimits,
 		{MinRows: 1, Trend: 3}:       ErrInvalidLimits,
 		{MinRows: 21}:                ErrTooFewRows,
 		{MinRows: 1, MaxRows: 9}:     ErrNoBandsFit,

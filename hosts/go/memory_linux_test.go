@@ -1,0 +1,70 @@
+package riskbands
+
+import (
+	"fmt"
+	"math"
+	"os"
+	"os/exec"
+	"strings"
+	"testing"
+)
+
+// processMemory returns a line of /proc/self/status, in bytes.
+func processMemory(t *testing.T, name string) int {
+	t.Helper()
+	status, err := os.ReadFile("/proc/self/status")
+	if err != nil {
+		t.Fatal(err)
+	}
+	_, line, _ := strings.Cut(string(status), name+":")
+	var kibibytes int
+	if _, err := fmt.Sscan(line, &kibibytes); err != nil {
+		t.Fatal(err)
+	}
+	return kibibytes << 10
+}
+
+// runAlone runs a subtest in a process of its own, so that no other test adds to its memory.
+func runAlone(t *testing.T, name string, test func(t *testing.T)) {
+	t.Run(name, func(t *testing.T) {
+		if os.Getenv("RISKBANDS_TEST_IS_ALONE") != "" {
+			test(t)
+			return
+		}
+		command := exec.Command(os.Args[0], "-test.run", "^"+t.Name()+"$")
+		command.Env = append(os.Environ(), "RISKBANDS_TEST_IS_ALONE=1")
+		if output, err := command.CombinedOutput(); err != nil {
+			t.Errorf("%v\n%s", err, output)
+		}
+	})
+}
+
+// This asks the system, since that's what would kill the job.
+func TestTheProcessGrowsByNoMoreThanTheLimitAndShrinksAgain(t *testing.T) {
+	const limit = 100 << 20
+	const slack = 8 << 20 // This is for malloc's own records, and for Go.
+	for name, each := range map[string]struct {
+		rows   func() ([]float64, []bool)
+		limits Limits
+	}{
+		"many rows":   {func() ([]float64, []bool) { return staircase(10_000_000) }, Limits{}},
+		"many groups": {func() ([]float64, []bool) { return staircase(100_000) }, Limits{FineGroups: 5_000}},
+		"many bands":  {func() ([]float64, []bool) { return slope(300) }, Limits{FineGroups: 300, MaxBands: math.MaxInt}},
+	} {
+		runAlone(t, name, func(t *testing.T) {
+			column, outcomes := each.rows()
+			each.limits.MinRows, each.limits.MaxMemory = 1, limit
+			before := processMemory(t, "VmRSS")
+			for range 3 {
+				_, err := FitAndRecode(column, outcomes, each.limits)
+				expectError(t, err, ErrMemoryLimit)
+				if grown := processMemory(t, "VmHWM") - before; grown > limit+slack {
+					t.Fatalf("the process grew by %d MiB", grown>>20)
+				}
+				if kept := processMemory(t, "VmRSS") - before; kept > slack {
+					t.Fatalf("the process kept %d MiB", kept>>20)
+				}
+			}
+		})
+	}
+}
