@@ -1,9 +1,7 @@
 # Notes
 
 ## Open questions
-SPEC.md is silent on these. Each line says what the library does until the owner decides.
-
-- **Should a fit's memory be capped?** Today nothing limits it, or `FineGroups`. With five bands, 5,000 groups can take 3 GB and 10,000 over 9 GB. A cap would give `ErrStopped` before the job's machine ran short, but someone has to choose its size.
+None.
 
 ## Rules that must always hold
 1. Equal values always share a band, and a larger value is never in a lower band.
@@ -14,6 +12,7 @@ SPEC.md is silent on these. Each line says what the library does until the owner
 6. A call that's refused leaves my column as it was.
 7. Drift counts every later row once, and is zero when the rows are spread as they were.
 8. However common one value is, the other values are grouped as finely as the README says.
+9. A fit that stops for memory leaves my column as it was, and my job running.
 
 ## Other rules
 - The limits and the trend apply only to ordinary bands. Band 0 is always reported, even if it's empty.
@@ -23,6 +22,7 @@ SPEC.md is silent on these. Each line says what the library does until the owner
 - Squared errors are compared exactly. If two bandings have the same, the one with fewer bands wins, and then the rising one. Among any that still tie, the choice is arbitrary, but the same rows always give the same one.
 - A cut point is always a value from the column, and the order of the rows makes no difference.
 - Common values are picked once, by the even share of all the rows that have a value. The other values' smaller share doesn't make more of them common.
+- If the system refuses memory before `MaxMemory` is reached, the error is a plain `ErrStopped`, since raising the limit wouldn't help.
 - Infinities are ordinary values, and -0 equals 0. If -infinity gets a band of its own then it's a cut point, which is stored in JSON as the string "-Infinity".
 - Later values outside the fitted range go in the first or last ordinary band.
 - In the drift index, a band's share counts as at least 0.0001, so an empty band gives a finite index. An empty later column is refused.

@@ -75,15 +75,18 @@ A missing value is a NaN, and goes in band 0. Ordinary bands count up from 1, an
 | `MaxBands` | The most ordinary bands | 5 |
 | `FineGroups` | The most fine groups | 100 |
 | `Trend` | `Rising` or `Falling` | Whichever fits better |
+| `MaxMemory` | The most bytes that the fit holds at a time, beside your column and outcomes | 2 GiB plus 32 bytes a row |
 
 **A tight `MaxRows` can be refused although some bands would meet it.** Bands only end where fine groups do, and a fit doesn't try finer groups before it returns `ErrNoBandsFit`. For example, 3,000 distinct values make 100 groups of 30 rows, which can't be merged into three bands of 990 to 1,010. Raise `FineGroups`, here to 300, or else loosen `MaxRows` or `MaxBands`. More groups won't help if one value alone has more than `MaxRows` rows.
+
+**A fit that needs more than `MaxMemory` stops** with `ErrMemoryLimit`, which `errors.Is` also matches to `ErrStopped`. Your column is as it was, and the memory is given back. Lower `FineGroups` or `MaxBands`, or raise `MaxMemory`. A fit never settles for coarser bands to save memory. The limit is for one fit, so fits that run at once may each take that much. It's set by the Go package, and the Stet calls have no such limit.
 
 ## How it works
 The values are first split into fine groups (groups.stet). The *even share* is the number of rows that have a value, divided by `FineGroups` and rounded up. A value with more than twice that many rows, such as no wait at all, is *common*, and has a group of its own. The other values are spread evenly over the remaining groups. Their share is their own number of rows, divided by `FineGroups` less two for each common value, and rounded up.
 
 Dynamic programming merges neighbors into the bands that predict the outcomes with the least squared error, within the limits (merge.stet). Errors are compared exactly, so rounding never settles a tie (errors.stet). Drift is the population stability index over all the bands, which compares only how the rows are spread, and not their outcomes (stability.stet). riskbands.stet has the calls and their claims, and proofs/ has the lemmas.
 
-On one core, ten million rows take about 0.3 s to fit, and a hundred million take 4 s to fit and recode. A fit needs about 16 bytes a row beside the column. Merging grows with the square of `FineGroups`: it takes a few milliseconds by default, about 2 s and up to 1 GB for 1,000 groups and 20 bands, and 3 GB or so for 5,000 groups and 5 bands. Nothing caps that memory. Time and memory also grow with the number of bands, but the search stops once more can't help, so a `MaxBands` that's never reached costs little.
+On one core, ten million rows take about 0.3 s to fit, and a hundred million take 4 s to fit and recode. A fit uses about 16 bytes a row beside the column, and reserves up to 24, which is what `MaxMemory` counts. Merging grows with the square of `FineGroups`: it takes a few milliseconds by default, about 2 s and up to 1 GB for 1,000 groups and 20 bands, and 3 GB or so for 5,000 groups and 5 bands. That last is over the default limit. Time and memory also grow with the number of bands, but the search stops once more can't help, so a `MaxBands` that's never reached costs little.
 
 ## What's proved
 For every input to the Stet calls:
@@ -99,12 +102,13 @@ For every input to the Stet calls:
 - A fit is refused for the reason that it gives. With sound input, that can only be that no merging of the fine groups meets the limits, and never happens if the values that are present would meet them as one band.
 - `FitAndRecode` gives just what `Fit` does, and recodes by the cut points that it returns. A refused call leaves the column as it was.
 - Drift is exactly zero if every band has the share of the rows that it had. The index is the sum of the contributions, added in order, and each is worked out from its own band's counts.
+- Recoding allocates no memory, so it can't run out halfway through a column.
 - The library's own code has no overflow, bad index or integer division by zero.
 
 Where the proofs stop:
 - They rely on the claims of Stet's own libraries, such as those of its sort and its big integers.
 - "Best" is among the fine groups. With more distinct values than groups, a cut inside a group could be better, or could meet limits that were refused.
-- They say nothing about time or memory, or about a call that runs out of memory.
+- They say nothing else about time or memory, or about a call that runs out of memory.
 
 ## What's only tested
 - The formula for a band's contribution to drift: that it's the population stability index's, that it's finite and never negative, and that a change in spread makes the index positive. A share under 0.0001 counts as 0.0001, so a change among only such bands leaves the index at zero.
@@ -112,9 +116,10 @@ Where the proofs stop:
 - That the order of the rows makes no difference.
 - Just where the fine groups end, within the sizes that are proved.
 - That a `MaxBands` that isn't reached costs little time.
+- That a fit keeps to `MaxMemory`, gives the same answer under any limit that's enough, and otherwise leaves the column as it was and gives its memory back. Telling that stop from the system's refusal of memory has only been tried by hand.
 - All the Go code, including calls from many goroutines at once and a column of ten million rows.
 
 As a check on the claims themselves, tests/best.tests also compares fits of up to 1,000 rows with trying every set of cut points.
 
 ## What's checked at run time
-A call stops with `ErrStopped` if a column to be recoded shares memory with another argument.
+A call stops with `ErrStopped` if a column to be recoded shares memory with another argument. Each allocation of a fit is checked against `MaxMemory`.

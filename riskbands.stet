@@ -130,6 +130,8 @@ export fn fit(column: [F64], outcomes: [Bool], limits: Limits) -> Banding fails 
 
 // Overwrites each value with the number of its band. A missing value, which is a NaN, becomes 0.
 export fn recode(edit column: [F64], cuts: [F64]) fails Problem {
+  // So a call can't run out of memory with the column half recoded.
+  claim never allocates
   claim fails == not are_ascending(cuts)
   claim if fails { identical(column, old column) }
   claim if succeeds {
@@ -189,6 +191,7 @@ export fn fit_and_recode(edit column: [F64], outcomes: [Bool], limits: Limits) -
     }
   }
 
+  // Nothing may allocate from here on, since a stop for memory has to leave the column as it was.
   recode(edit column, found.cuts)
   found
 }

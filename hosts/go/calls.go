@@ -5,6 +5,7 @@ package riskbands
 // #cgo LDFLAGS: ${SRCDIR}/lib/libriskbands.a
 // #include <stdlib.h>
 // #include "lib/riskbands.h"
+// void riskbands_return_freed_memory(void);
 import "C"
 
 import (
@@ -12,6 +13,7 @@ import (
 	"embed"
 	"fmt"
 	"runtime"
+	"syscall"
 	"unsafe"
 )
 
@@ -23,15 +25,17 @@ var _ embed.FS
 
 // Fit finds the bands that best predict the outcomes, among those that meet the limits.
 func Fit(column []float64, outcomes []bool, limits Limits) (Banding, error) {
-	return fitBy(limits, func(heap *C.riskbands_Heap, limits *C.riskbands_Limits, result *fitResult) status {
-		return C.riskbands_try_fit(heap, lendFloats(column), lendBools(outcomes), limits, result)
+	return fitBy(limits, len(column), func(heap *C.riskbands_Heap, limits *C.riskbands_Limits, result *fitResult) (status, error) {
+		ending, errno := C.riskbands_try_fit(heap, lendFloats(column), lendBools(outcomes), limits, result)
+		return ending, errno
 	})
 }
 
 // FitAndRecode is like Fit, and then overwrites each value with the number of its band.
 func FitAndRecode(column []float64, outcomes []bool, limits Limits) (Banding, error) {
-	return fitBy(limits, func(heap *C.riskbands_Heap, limits *C.riskbands_Limits, result *fitResult) status {
-		return C.riskbands_try_fit_and_recode(heap, lendColumn(column), lendBools(outcomes), limits, result)
+	return fitBy(limits, len(column), func(heap *C.riskbands_Heap, limits *C.riskbands_Limits, result *fitResult) (status, error) {
+		ending, errno := C.riskbands_try_fit_and_recode(heap, lendColumn(column), lendBools(outcomes), limits, result)
+		return ending, errno
 	})
 }
 
@@ -77,7 +81,8 @@ type (
 	fitResult = C.riskbands_BandingOrProblem
 )
 
-func fitBy(limits Limits, export func(*C.riskbands_Heap, *C.riskbands_Limits, *fitResult) status) (Banding, error) {
+// fitBy runs a fit of that many rows within its memory limit. The export also returns C's errno.
+func fitBy(limits Limits, rows int, export func(*C.riskbands_Heap, *C.riskbands_Limits, *fitResult) (status, error)) (Banding, error) {
 	cLimits, err := limitsToC(limits)
 	if err != nil {
 		return Banding{}, err
@@ -85,8 +90,12 @@ func fitBy(limits Limits, export func(*C.riskbands_Heap, *C.riskbands_Limits, *f
 
 	var result fitResult
 	var banding Banding
+	var ending status
+	var errno error
 	err = call(func(heap *C.riskbands_Heap) status {
-		return export(heap, &cLimits, &result)
+		heap.limit = C.size_t(limits.memoryFor(rows))
+		ending, errno = export(heap, &cLimits, &result)
+		return ending
 	}, func() error {
 		if result.kind != C.riskbands_BandingOrProblem_ok {
 			return problemAt(unsafe.Pointer(&result.anon0))
@@ -94,6 +103,14 @@ func fitBy(limits Limits, export func(*C.riskbands_Heap, *C.riskbands_Limits, *f
 		banding = bandingFromC((*C.riskbands_Banding)(unsafe.Pointer(&result.anon0)))
 		return nil
 	})
+	if ending == C.riskbands_OUT_OF_MEMORY {
+		C.riskbands_return_freed_memory()
+
+		// The status is the same if the system refused memory, but then a higher limit wouldn't help.
+		if errno != syscall.ENOMEM {
+			err = ErrMemoryLimit
+		}
+	}
 	return banding, err
 }
 
@@ -105,7 +122,7 @@ var trends = map[Trend]C.riskbands_TrendOrNone{
 
 func limitsToC(limits Limits) (C.riskbands_Limits, error) {
 	trend, isKnown := trends[limits.Trend]
-	if !isKnown {
+	if !isKnown || limits.MaxMemory < 0 {
 		return C.riskbands_Limits{}, ErrInvalidLimits
 	}
 	return C.riskbands_Limits{

@@ -27,6 +27,13 @@ func TestAFitThatNeedsGigabytesStopsByDefault(t *testing.T) {
 	column, outcomes := slope(1_000)
 	_, err := Fit(column, outcomes, Limits{MinRows: 100, FineGroups: 1_000, MaxBands: 50})
 	expectError(t, err, ErrStopped)
+	expectError(t, err, ErrMemoryLimit)
+}
+
+func TestOnlyTheDefaultMemoryLimitGrowsWithTheRows(t *testing.T) {
+	expectEqual(t, Limits{}.memoryFor(0), 2_147_483_648)
+	expectEqual(t, Limits{}.memoryFor(1_000_000_000), 34_147_483_648)
+	expectEqual(t, Limits{MaxMemory: 1_000}.memoryFor(1_000_000_000), 1_000)
 }
 
 func TestTheDefaultLeavesRoomForTwentyBandsOfAThousandGroups(t *testing.T) {

@@ -6,6 +6,7 @@
 package riskbands
 
 import (
+	"cmp"
 	"errors"
 	"fmt"
 )
@@ -51,6 +52,11 @@ type Limits struct {
 	// MaxMemory is the most bytes that the fit may hold at a time, beside the column and the
 	// outcomes. Zero means 2 GiB plus 32 bytes for each row of the column.
 	MaxMemory int
+}
+
+// memoryFor returns the most bytes that a fit of that many rows may hold.
+func (limits Limits) memoryFor(rows int) int {
+	return cmp.Or(limits.MaxMemory, 2<<30+32*rows)
 }
 
 // Band counts the rows in a band, and how many of them had the outcome true.
