@@ -5,6 +5,7 @@ import (
 	"math"
 	"os"
 	"os/exec"
+	"runtime"
 	"strings"
 	"testing"
 )
@@ -67,4 +68,27 @@ func TestTheProcessGrowsByNoMoreThanTheLimitAndShrinksAgain(t *testing.T) {
 			}
 		})
 	}
+}
+
+// Go moves a job from thread to thread, and malloc keeps a pool for each.
+func TestFitsThatSucceedDoNotPileUpMemory(t *testing.T) {
+	runAlone(t, "four threads", func(t *testing.T) {
+		column, outcomes := slope(600)
+		limits := Limits{MinRows: 1, FineGroups: 600, MaxBands: 20, MaxMemory: 400 << 20}
+		before := processMemory(t, "VmRSS")
+		for range 4 {
+			done := make(chan error)
+			go func() {
+				// This keeps the thread busy, so that the next fit gets another.
+				runtime.LockOSThread()
+				_, err := Fit(column, outcomes, limits)
+				done <- err
+				<-t.Context().Done()
+			}()
+			expectError(t, <-done, nil)
+		}
+		if grown := processMemory(t, "VmHWM") - before; grown > limits.MaxMemory {
+			t.Errorf("the process grew by %d MiB", grown>>20)
+		}
+	})
 }
