@@ -14,6 +14,7 @@ import (
 	"fmt"
 	"runtime"
 	"syscall"
+	"time"
 	"unsafe"
 )
 
@@ -81,6 +82,10 @@ type (
 	fitResult = C.riskbands_BandingOrProblem
 )
 
+// A fit that's this quick hasn't had time to fill much memory, and returning that to the system
+// would only slow the next one.
+const quickFit = 100 * time.Millisecond
+
 // fitBy runs a fit of that many rows within its memory limit. The export also returns C's errno.
 func fitBy(limits Limits, rows int, export func(*C.riskbands_Heap, *C.riskbands_Limits, *fitResult) (status, error)) (Banding, error) {
 	cLimits, err := limitsToC(limits)
@@ -92,6 +97,7 @@ func fitBy(limits Limits, rows int, export func(*C.riskbands_Heap, *C.riskbands_
 	var banding Banding
 	var ending status
 	var errno error
+	start := time.Now()
 	err = call(func(heap *C.riskbands_Heap) status {
 		heap.limit = C.size_t(limits.memoryFor(rows))
 		ending, errno = export(heap, &cLimits, &result)
@@ -103,13 +109,15 @@ func fitBy(limits Limits, rows int, export func(*C.riskbands_Heap, *C.riskbands_
 		banding = bandingFromC((*C.riskbands_Banding)(unsafe.Pointer(&result.anon0)))
 		return nil
 	})
-	if ending == C.riskbands_OUT_OF_MEMORY {
-		C.riskbands_return_freed_memory()
 
-		// The status is the same if the system refused memory, but then a higher limit wouldn't help.
-		if errno != syscall.ENOMEM {
-			err = ErrMemoryLimit
-		}
+	ranOut := ending == C.riskbands_OUT_OF_MEMORY
+	if ranOut || time.Since(start) > quickFit {
+		C.riskbands_return_freed_memory()
+	}
+
+	// The status is the same if the system refused memory, but then a higher limit wouldn't help.
+	if ranOut && errno != syscall.ENOMEM {
+		return Banding{}, ErrMemoryLimit
 	}
 	return banding, err
 }
