@@ -92,3 +92,12 @@ func TestFitsThatSucceedDoNotPileUpMemory(t *testing.T) {
 		}
 	})
 }
+
+// In a new process, one of this fit's reallocs succeeds but leaves errno at ENOMEM.
+func TestFiveThousandGroupsStopWithTheErrorForMemory(t *testing.T) {
+	runAlone(t, "by default", func(t *testing.T) {
+		column, outcomes := staircase(500_000)
+		_, err := Fit(column, outcomes, Limits{MinRows: 100, FineGroups: 5_000})
+		expectError(t, err, ErrMemoryLimit)
+	})
+}
