@@ -22,7 +22,7 @@ None.
 - Squared errors are compared exactly. If two bandings have the same, the one with fewer bands wins, and then the rising one. Among any that still tie, the choice is arbitrary, but the same rows always give the same one.
 - A cut point is always a value from the column, and the order of the rows makes no difference.
 - Common values are picked once, by the even share of all the rows that have a value. The other values' smaller share doesn't make more of them common.
-- A fit that stops for memory, or that takes over 0.1 s, has glibc return the process's freed memory to the system. A quicker one leaves its memory with malloc, for the next.
+- A fit that stops for memory, or that asked for over 64 MiB in all, has glibc return the process's freed memory to the system. A smaller one leaves its memory with malloc, for the next.
 - If the system refuses memory before `MaxMemory` is reached, the error is a plain `ErrStopped`, since raising the limit wouldn't help.
 - Infinities are ordinary values, and -0 equals 0. If -infinity gets a band of its own then it's a cut point, which is stored in JSON as the string "-Infinity".
 - Later values outside the fitted range go in the first or last ordinary band.

@@ -4,8 +4,8 @@ package riskbands
 
 // #cgo LDFLAGS: ${SRCDIR}/lib/libriskbands.a
 // #include <stdlib.h>
+// #include "allocator.h"
 // #include "lib/riskbands.h"
-// void riskbands_return_freed_memory(void);
 import "C"
 
 import (
@@ -13,8 +13,6 @@ import (
 	"embed"
 	"fmt"
 	"runtime"
-	"syscall"
-	"time"
 	"unsafe"
 )
 
@@ -24,19 +22,21 @@ import (
 //go:embed lib
 var _ embed.FS
 
+func init() {
+	C.riskbands_watch_requests()
+}
+
 // Fit finds the bands that best predict the outcomes, among those that meet the limits.
 func Fit(column []float64, outcomes []bool, limits Limits) (Banding, error) {
-	return fitBy(limits, len(column), func(heap *C.riskbands_Heap, limits *C.riskbands_Limits, result *fitResult) (status, error) {
-		ending, errno := C.riskbands_try_fit(heap, lendFloats(column), lendBools(outcomes), limits, result)
-		return ending, errno
+	return fitBy(limits, len(column), func(heap *C.riskbands_Heap, limits *C.riskbands_Limits, result *fitResult) status {
+		return C.riskbands_try_fit(heap, lendFloats(column), lendBools(outcomes), limits, result)
 	})
 }
 
 // FitAndRecode is like Fit, and then overwrites each value with the number of its band.
 func FitAndRecode(column []float64, outcomes []bool, limits Limits) (Banding, error) {
-	return fitBy(limits, len(column), func(heap *C.riskbands_Heap, limits *C.riskbands_Limits, result *fitResult) (status, error) {
-		ending, errno := C.riskbands_try_fit_and_recode(heap, lendColumn(column), lendBools(outcomes), limits, result)
-		return ending, errno
+	return fitBy(limits, len(column), func(heap *C.riskbands_Heap, limits *C.riskbands_Limits, result *fitResult) status {
+		return C.riskbands_try_fit_and_recode(heap, lendColumn(column), lendBools(outcomes), limits, result)
 	})
 }
 
@@ -82,12 +82,12 @@ type (
 	fitResult = C.riskbands_BandingOrProblem
 )
 
-// A fit that's this quick hasn't had time to fill much memory, and returning that to the system
-// would only slow the next one.
-const quickFit = 100 * time.Millisecond
+// A fit that asks for no more bytes than this in all leaves them with malloc, since returning them
+// to the system would only slow the next one.
+const smallFit = 64 << 20
 
-// fitBy runs a fit of that many rows within its memory limit. The export also returns C's errno.
-func fitBy(limits Limits, rows int, export func(*C.riskbands_Heap, *C.riskbands_Limits, *fitResult) (status, error)) (Banding, error) {
+// fitBy runs a fit of that many rows within its memory limit.
+func fitBy(limits Limits, rows int, export func(*C.riskbands_Heap, *C.riskbands_Limits, *fitResult) status) (Banding, error) {
 	cLimits, err := limitsToC(limits)
 	if err != nil {
 		return Banding{}, err
@@ -96,11 +96,12 @@ func fitBy(limits Limits, rows int, export func(*C.riskbands_Heap, *C.riskbands_
 	var result fitResult
 	var banding Banding
 	var ending status
-	var errno error
-	start := time.Now()
+	var requests C.riskbands_Requests
 	err = call(func(heap *C.riskbands_Heap) status {
 		heap.limit = C.size_t(limits.memoryFor(rows))
-		ending, errno = export(heap, &cLimits, &result)
+		C.riskbands_take_requests() // Those so far were other calls'.
+		ending = export(heap, &cLimits, &result)
+		requests = C.riskbands_take_requests()
 		return ending
 	}, func() error {
 		if result.kind != C.riskbands_BandingOrProblem_ok {
@@ -111,12 +112,12 @@ func fitBy(limits Limits, rows int, export func(*C.riskbands_Heap, *C.riskbands_
 	})
 
 	ranOut := ending == C.riskbands_OUT_OF_MEMORY
-	if ranOut || time.Since(start) > quickFit {
+	if ranOut || requests.bytes > smallFit {
 		C.riskbands_return_freed_memory()
 	}
 
 	// The status is the same if the system refused memory, but then a higher limit wouldn't help.
-	if ranOut && errno != syscall.ENOMEM {
+	if ranOut && !bool(requests.was_refused) {
 		return Banding{}, ErrMemoryLimit
 	}
 	return banding, err
@@ -192,7 +193,7 @@ func problemAt(union unsafe.Pointer) error {
 // call runs an export with a heap of its own. If the export returns, call runs read, which has to
 // copy all that it keeps of the result, since the heap is then freed.
 func call(export func(*C.riskbands_Heap) status, read func() error) error {
-	// The reason for a stop is kept by the thread.
+	// The reason for a stop is kept by the thread, and so are the requests for memory.
 	runtime.LockOSThread()
 	defer runtime.UnlockOSThread()
 
