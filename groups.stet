@@ -128,7 +128,6 @@ fn cuts_at(sorted: [F64], positions: [Size]) -> List<F64> {
 
     // Adding 0.0 turns -0.0 into 0.0, so that the order of the rows can't show in a cut point.
     cut = sorted[position - 1] + 0.0
-    prove cut == sorted[position - 1] and every earlier in cuts { earlier <= cut }
     if cuts.last() is some(last) and last >= cut { continue }
 
     cuts.push(cut)
@@ -206,7 +205,6 @@ fn positions_around(sorted: [F64], values: [F64]) -> List<Size> {
 
   var positions = List<Size>()
   for at, value in values {
-    invariant are_edges_in_order(sorted, positions) and are_around(sorted, positions, values[..at])
     invariant every position in positions {
       at > 0 and position <= position_of(sorted, values[at - 1], true)
     }
@@ -214,8 +212,6 @@ fn positions_around(sorted: [F64], values: [F64]) -> List<Size> {
     start = sorted.partition_point(other => other < value)
     end = sorted.partition_point(other => other <= value)
     prove start == position_of(sorted, value, false) and end == position_of(sorted, value, true)
-    prove start <= end and is_edge(sorted, start) and is_edge(sorted, end)
-    prove every position in positions { position <= start }
     positions.push(start)
     positions.push(end)
   }

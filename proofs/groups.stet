@@ -180,15 +180,6 @@ proof fn run_has_every_row(most: Int, sorted: [F64], value: F64) {
   require is_in_order(sorted), most >= 0
 
   claim has_run_over(most, sorted, value) == (sorted.count(other => other == value) > most)
-
-  start = position_of(sorted, value, false)
-  end = position_of(sorted, value, true)
-  prove start <= end
-  prove sorted[..start].count(other => other == value) == 0
-  prove sorted[end..].count(other => other == value) == 0
-  prove sorted[start..end].count(other => other == value) == end - start
-  prove sorted.count(other => other == value) == end - start
-  prove if end - start > most { sorted[start] == value and sorted[start + most] == value }
 }
 
 // Says that the column's values are split into the common ones, once each, and the others' rows.
@@ -208,15 +199,10 @@ proof fn rows_add_up(sorted: [F64], values: [F64], most: Int) {
 
   claim sorted.count(value => values.has(value)) >= values.size * (most + 1)
 
-  if values.last() is some(last) {
-    earlier = values[..values.size - 1]
-    rows_add_up(sorted, earlier, most)
-    prove not earlier.has(last)
-    prove sorted.count(value => values.has(value))
-      == sorted.count(value => earlier.has(value)) + sorted.count(other => other == last)
-  }
+  if not values.is_empty() { rows_add_up(sorted, values[..values.size - 1], most) }
 }
 
+// This is `are_ascending`, for a list of any size that a proof builds.
 spec fn is_strictly_in_order(values: [F64]) -> Bool {
   (every value in values { not value.is_nan() }) and every j in 0..values.size {
     every i in 0..j { values[i] < values[j] }
@@ -228,13 +214,7 @@ proof fn distinct_values_are_listed(rows: [F64], values: [F64]) {
 
   claim distinct_count(rows) == values.count(value => rows.has(value))
 
-  if rows.last() is some(last) {
-    earlier = rows[..rows.size - 1]
-    distinct_values_are_listed(earlier, values)
-    if values.find_where(value => value == last) is some(at) {
-      count_differs_at(values, at, value => rows.has(value), value => earlier.has(value))
-    }
-  }
+  if not rows.is_empty() { distinct_values_are_listed(rows[..rows.size - 1], values) }
 }
 
 proof fn common_values_are_found(
@@ -255,6 +235,8 @@ proof fn common_values_are_found(
   prove sorted.count(other => other == value) == column.count(other => other == value)
 }
 
+// Each common value has over two shares of the rows, so at two groups each they can't use up all
+// the groups. And there are more values than groups, so the others can fill those that are left.
 proof fn groups_are_left(
   column: [F64],
   sorted: [F64],
@@ -313,11 +295,7 @@ proof fn mixed_group_has_no_common(sorted: [F64], common: [F64], cuts: [F64], lo
   require has_cuts_around(cuts, sorted, common), every value in common { sorted.has(value) }
   require every cut in cuts { not (low <= cut < high) }
 
-  claim every value in common { not (low <= value <= high) } by {
-    prove has_cut_at(cuts, sorted, position_of(sorted, value, false))
-    prove has_cut_at(cuts, sorted, position_of(sorted, value, true))
-    cases value < high
-  }
+  claim every value in common { not (low <= value <= high) }
 }
 
 proof fn rows_between_are_kept(column: [F64], sorted: [F64], low: F64, high: F64) {

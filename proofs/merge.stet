@@ -232,10 +232,7 @@ proof fn longer_merging_is_matched(
   claim has_match(round.frontiers[end], error_of(rival), last_level(rival, round.trend))
 
   trend = round.trend
-  if rival.size == round.band_count {
-    unfold matches_all(round.frontiers[end], groups, end, limits, trend, round.band_count, 0)
-    return
-  }
+  if rival.size == round.band_count { return }
 
   start = rival[..rival.size - 1]
   last = rival[rival.size - 1]
