@@ -13,13 +13,18 @@ None.
 7. Drift counts every later row once, and is zero when the rows are spread as they were.
 8. However common one value is, the other values are grouped as finely as the README says.
 9. A fit that stops for memory leaves my column as it was, and my job running.
+10. Every ordinary band has the events that I asked for, and every two neighbors differ by as much as I asked. Rounding never decides it.
+11. No other merging of the fine groups that meets all my limits is better, and sound input is refused only if there's none.
+12. A fit that sets none of `MinEvents`, `MinGap` and `MinChiSquare` gives just what it gave before there were such limits.
+13. A cut's reported gap and chi-square are never below a limit that its two bands meet.
 
 ## Other rules
 - The limits and the trend apply only to ordinary bands. Band 0 is always reported, even if it's empty.
 - A fit is refused if fewer values are present than the minimum size, as in an empty or wholly missing column.
-- Any difference in rate may earn a band, while the limits leave room. There's no test of significance, so the minimum size is the only guard against noise.
+- Too few events are reported before the fit takes any memory, so `ErrTooFewEvents` comes before `ErrMemoryLimit`.
+- Unless `MinGap` or `MinChiSquare` is set, any difference in rate may earn a band, while the other limits leave room.
 - Neighboring bands only have the same rate if the maximum size forces a split. If all have the same rate, the result has no trend.
-- Squared errors are compared exactly. If two bandings have the same, the one with fewer bands wins, and then the rising one. Among any that still tie, the choice is arbitrary, but the same rows always give the same one.
+- Squared errors are compared exactly. If two bandings have the same, the one with fewer bands wins, and then the rising one. Among any that still tie, the choice is arbitrary, but the same rows always give the same one. Setting a `MinEvents`, `MinGap` or `MinChiSquare` that the answer already meets doesn't change it.
 - A cut point is always a value from the column, and the order of the rows makes no difference.
 - Common values are picked once, by the even share of all the rows that have a value. The other values' smaller share doesn't make more of them common.
 - A fit that stops for memory, or that asked for over 64 MiB in all, has glibc return the process's freed memory to the system. A smaller one leaves its memory with malloc, for the next.
@@ -27,3 +32,5 @@ None.
 - Infinities are ordinary values, and -0 equals 0. If -infinity gets a band of its own then it's a cut point, which is stored in JSON as the string "-Infinity".
 - Later values outside the fitted range go in the first or last ordinary band.
 - In the drift index, a band's share counts as at least 0.0001, so an empty band gives a finite index. An empty later column is refused.
+- A cut's gap is never negative, whichever way the rates go.
+- The evidence comes from a banding's counts alone, so its cut points are counted but not checked, and its trend is ignored. Band 0 may be empty, but its counts have to be sound too.
