@@ -24,6 +24,9 @@ pub spec fn Banding.meets(self, limits: Limits) -> Bool {
     and every band in @bands[1..] {
       band.rows >= limits.min_rows and (if limits.max_rows is some(most) { band.rows <= most })
     }
+    and every band in @bands[1..] {
+      min(band.events, band.rows - band.events) >= limits.min_events
+    }
     and every number in 2..@bands.size { follows(@bands[number - 1], @bands[number], @trend) }
 }
 

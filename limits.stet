@@ -24,12 +24,26 @@ pub data Limits {
   fine_groups: Int = default_fine_groups,
   // If this is none, the trend that fits the data better is chosen.
   trend: Trend? = none,
+  // The fewest rows of each outcome in a band.
+  min_events: Int = 0,
 }
 
 pub fn Limits.are_valid(self) -> Bool {
-  @min_rows >= 1 and @allows_size(@min_rows) and @max_bands >= 1 and @fine_groups >= 1
+  @min_rows >= 1
+    and @allows_size(@min_rows)
+    and @max_bands >= 1
+    and @fine_groups >= 1
+    and @min_events >= 0
 }
 
 pub fn Limits.allows_size(self, rows: Int) -> Bool {
   rows >= @min_rows and not (@max_rows is some(most) and rows > most)
+}
+
+pub fn Limits.has_enough_events(self, band: Tally) -> Bool {
+  band.events >= @min_events and band.rows - band.events >= @min_events
+}
+
+pub fn Limits.allows_band(self, band: Tally) -> Bool {
+  @allows_size(band.rows) and @has_enough_events(band)
 }

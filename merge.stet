@@ -11,8 +11,8 @@ part proofs/merge
 import ./errors { joining_keeps_error, squared_error }
 import ./limits { Limits, Trend }
 import ./plan {
-  Plan, Span, error_of, is_allowed, is_best, is_better, is_merging, last_level, level,
-  levels_follow_trend, rows_in,
+  Plan, Span, can_be_one_band, error_of, is_allowed, is_best, is_better, is_merging, last_level,
+  level, levels_follow_trend, rows_in,
 }
 import ./tally { Tally, event_count, row_count }
 
@@ -37,7 +37,7 @@ pub fn best_plan(groups: [Tally], limits: Limits) -> Plan? {
     plan.is_complete(groups, limits) and (limits.trend is none or limits.trend == plan.trend)
   }
 
-  claim if limits.max_bands >= 1 and limits.allows_size(row_count(groups)) { result is not none }
+  claim if limits.max_bands >= 1 and can_be_one_band(groups, limits) { result is not none }
   claim is_best(result, groups, limits)
 
   if limits.trend is some(trend) { return best_with_trend(groups, limits, trend) }
@@ -51,7 +51,7 @@ fn best_with_trend(groups: [Tally], limits: Limits, trend: Trend) -> Plan? {
   proved require row_count(groups) <= Size.largest()
 
   claim if result is some(plan) { plan.is_complete(groups, limits) and plan.trend == trend }
-  claim if limits.max_bands >= 1 and limits.allows_size(row_count(groups)) { result is not none }
+  claim if limits.max_bands >= 1 and can_be_one_band(groups, limits) { result is not none }
   claim is_unbeaten(result, groups, limits, trend, limits.max_bands)
 
   var round = Round { trend, band_count: 0, frontiers: List.filled(groups.size + 1, List<Plan>()) }
@@ -66,7 +66,7 @@ fn best_with_trend(groups: [Tally], limits: Limits, trend: Trend) -> Plan? {
 
     // The best plan so far is always one that the caller could use.
     invariant if best is some(plan) { plan.is_complete(groups, limits) and plan.trend == trend }
-    invariant if done > 0 and limits.allows_size(row_count(groups)) { best is not none }
+    invariant if done > 0 and can_be_one_band(groups, limits) { best is not none }
 
     frontiers = List.filled_by(groups.size + 1, end => round.next_frontier(end, groups, limits))
     next = Round { trend, band_count: done + 1, frontiers }
@@ -103,7 +103,7 @@ fn Round.next_frontier(self, end: Size, groups: [Tally], limits: Limits) -> List
     plan.covers(groups, end, limits) and plan.trend == @trend and plan.spans.size == @band_count + 1
   }
 
-  claim if not @frontiers[0].is_empty() and limits.allows_size(row_count(groups[..end])) {
+  claim if not @frontiers[0].is_empty() and can_be_one_band(groups[..end], limits) {
     not result.is_empty()
   }
 
@@ -119,15 +119,15 @@ fn Round.next_frontier(self, end: Size, groups: [Tally], limits: Limits) -> List
         and plan.spans.size == @band_count + 1
     }
 
-    invariant if start == 0 and not @frontiers[0].is_empty() and limits.allows_size(tally.rows) {
+    invariant if start == 0 and not @frontiers[0].is_empty() and limits.allows_band(tally) {
       not candidates.is_empty()
     }
 
     group = groups[start]
     tally = Tally { rows: tally.rows + group.rows, events: tally.events + group.events }
     span = Span { start, end, tally }
-    if not limits.allows_size(tally.rows) {
-      proof wrong_size_is_no_loss(candidates, groups, span, limits, @trend, @band_count + 1)
+    if not limits.allows_band(tally) {
+      proof refused_band_is_no_loss(candidates, groups, span, limits, @trend, @band_count + 1)
       continue
     }
 

@@ -103,6 +103,7 @@ fn is_acceptable(bands: [Tally], limits: Limits) -> Bool {
   (rises or falls)
     and bands.size <= limits.max_bands
     and bands.all(band => limits.min_rows <= band.rows <= (limits.max_rows else band.rows))
+    and bands.all(band => limits.min_events <= band.events <= band.rows - limits.min_events)
 }
 
 // The lowest rank is the best: the least error, then the fewest bands, and then no fall in rate.
@@ -134,6 +135,8 @@ test "no other way to cut the groups is better" (seed: u64, trend: Trend?) {
 
     min_rows = 1 + rng.below(4)
     max_rows: Int? = if rng.below(2) == 0 { none } else { min_rows + rng.below(10) }
-    expect_the_best(groups, Limits { min_rows, max_rows, max_bands: 1 + rng.below(6), trend })
+    limits = Limits { min_rows, max_rows, max_bands: 1 + rng.below(6), trend }
+    expect_the_best(groups, limits)
+    expect_the_best(groups, Limits { ..limits, min_events: rng.below(3) })
   }
 }

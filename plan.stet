@@ -25,7 +25,7 @@ pub spec fn Span.adds_up(self, groups: [Tally]) -> Bool {
     and @tally.events == event_count(groups[@start..@end])
 }
 
-// Says that the bands cover `groups[..end]` in order, and meet the sizes and the trend.
+// Says that the bands cover `groups[..end]` in order, and meet the limits and the trend.
 pub spec fn is_merging(
   spans: [Span],
   groups: [Tally],
@@ -37,10 +37,17 @@ pub spec fn is_merging(
     and end == (if spans.is_empty() { 0 } else { spans[spans.size - 1].end })
     and every at, span in spans {
       span.adds_up(groups)
-        and limits.allows_size(span.tally.rows)
+        and limits.allows_band(span.tally)
         and span.start == (if at == 0 { 0 } else { spans[at - 1].end })
         and (at == 0 or trend.allows(spans[at - 1].tally, span.tally))
     }
+}
+
+// Says that the groups would meet the limits as a single band.
+pub spec fn can_be_one_band(groups: [Tally], limits: Limits) -> Bool {
+  (rows, events) = (row_count(groups), event_count(groups))
+  limits.min_rows <= rows <= (limits.max_rows else rows)
+    and min(events, rows - events) >= limits.min_events
 }
 
 pub spec fn Plan.covers(self, groups: [Tally], end: Int, limits: Limits) -> Bool {

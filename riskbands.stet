@@ -16,7 +16,7 @@ import ./limits
 import ./merge { best_has_no_needless_split, best_plan }
 import ./plan { Plan, is_best }
 import ./stability
-import ./tally { row_count, tally_by_band }
+import ./tally { present_events, row_count, tally_by_band, tally_present }
 
 pub type Banding = banding.Banding
 pub type BandDrift = stability.BandDrift
@@ -30,6 +30,7 @@ pub type Problem =
   | lengths_differ
   | invalid_limits
   | too_few_rows
+  | too_few_events
   | no_bands_fit
   | invalid_cuts
   | invalid_counts
@@ -43,7 +44,12 @@ spec fn input_problem(column: [F64], outcomes: [Bool], limits: Limits) -> Proble
   }
 
   if limits.max_rows is some(most) and most < limits.min_rows { return :invalid_limits }
-  if column.count(value => not value.is_nan()) < limits.min_rows { return :too_few_rows }
+  if limits.min_events < 0 { return :invalid_limits }
+
+  present = column.count(value => not value.is_nan())
+  events = present_events(column, outcomes)
+  if present < limits.min_rows { return :too_few_rows }
+  if min(events, present - events) < limits.min_events { return :too_few_events }
   none
 }
 
@@ -54,6 +60,7 @@ spec fn has_room_for_one_band(column: [F64], outcomes: [Bool], limits: Limits) -
     and limits.max_bands >= 1
     and limits.fine_groups >= 1
     and 1 <= limits.min_rows <= present <= (limits.max_rows else present)
+    and 0 <= limits.min_events <= present_events(column, outcomes) <= present - limits.min_events
 }
 
 // Says that the banding is true to the rows, meets the limits, and only cuts at the given points.
@@ -110,7 +117,10 @@ export fn fit(column: [F64], outcomes: [Bool], limits: Limits) -> Banding fails 
 
   if column.size != outcomes.size { fail :lengths_differ }
   if not limits.are_valid() { fail :invalid_limits }
-  if column.count(value => not value.is_nan()) < limits.min_rows { fail :too_few_rows }
+
+  present = tally_present(column, outcomes)
+  if present.rows < limits.min_rows { fail :too_few_rows }
+  if not limits.has_enough_events(present) { fail :too_few_events }
 
   fine = fine_cuts(column, limits.fine_groups)
   groups = tally_by_band(column, outcomes, fine)

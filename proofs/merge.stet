@@ -83,8 +83,8 @@ proof fn nothing_starts_at_end(
   claim matches_all(plans, groups, end, limits, trend, band_count, end)
 }
 
-// No merging ends with a band of the wrong size.
-proof fn wrong_size_is_no_loss(
+// No merging ends with a band that the limits refuse.
+proof fn refused_band_is_no_loss(
   plans: [Plan],
   groups: [Tally],
   span: Span,
@@ -92,7 +92,7 @@ proof fn wrong_size_is_no_loss(
   trend: Trend,
   band_count: Int,
 ) {
-  require band_count >= 1, span.adds_up(groups), not limits.allows_size(span.tally.rows)
+  require band_count >= 1, span.adds_up(groups), not limits.allows_band(span.tally)
   require matches_all(plans, groups, span.end, limits, trend, band_count, span.start + 1)
 
   claim matches_all(plans, groups, span.end, limits, trend, band_count, span.start)

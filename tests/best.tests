@@ -35,6 +35,10 @@ fn banding_by(rows: [Row], cuts: [F64]) -> Banding {
   Banding { cuts, bands, trend: none }
 }
 
+fn lacks_events(band: Tally, limits: Limits) -> Bool {
+  band.events < limits.min_events or band.rows - band.events < limits.min_events
+}
+
 // Returns the banding with its trend filled in, or none if it breaks a limit.
 fn within(limits: Limits, banding: Banding) -> Banding? {
   bands = banding.bands[1..]
@@ -42,6 +46,8 @@ fn within(limits: Limits, banding: Banding) -> Banding? {
   if not bands.all(band => limits.min_rows <= band.rows <= (limits.max_rows else band.rows)) {
     return none
   }
+
+  if bands.any(band => lacks_events(band, limits)) { return none }
 
   // These counts are small enough for floats to put their rates in order.
   rates = bands.map(band => F64(band.events) / F64(band.rows))
@@ -89,6 +95,11 @@ fn possible_cuts(rows: [Row], limits: Limits) -> List<F64> {
 }
 
 fn expect_the_best(rows: [Row], limits: Limits) {
+  if lacks_events(banding_by(rows, []).bands[1], limits) {
+    expect fit_rows(rows, limits) fails :too_few_events
+    return
+  }
+
   var choices: List<List<F64>> = [[]]
   for cut in possible_cuts(rows, limits) { choices += choices.map(cuts => cuts + [cut]) }
   allowed = choices.filter_map(cuts => within(limits, banding_by(rows, cuts)))
@@ -163,6 +174,7 @@ test "the fit is the best for columns of up to 1,000 rows, in any order" (
   }
 
   expect_the_best(rows, limits)
+  expect_the_best(rows, Limits { ..limits, min_events: rng.below(1 + present / 8) })
 
   // Where several bandings are the best, the order of the rows doesn't choose among them.
   found = fit_rows(rows, limits) catch _ { return }

@@ -140,6 +140,7 @@ func limitsToC(limits Limits) (C.riskbands_Limits, error) {
 		max_bands:   C.int64_t(cmp.Or(limits.MaxBands, C.riskbands_default_max_bands)),
 		fine_groups: C.int64_t(cmp.Or(limits.FineGroups, C.riskbands_default_fine_groups)),
 		trend:       trend,
+		min_events:  C.int64_t(limits.MinEvents),
 	}, nil
 }
 
@@ -174,6 +175,7 @@ var problems = map[C.riskbands_Problem]error{
 	C.riskbands_Problem_lengths_differ: ErrLengthsDiffer,
 	C.riskbands_Problem_invalid_limits: ErrInvalidLimits,
 	C.riskbands_Problem_too_few_rows:   ErrTooFewRows,
+	C.riskbands_Problem_too_few_events: ErrTooFewEvents,
 	C.riskbands_Problem_no_bands_fit:   ErrNoBandsFit,
 	C.riskbands_Problem_invalid_cuts:   ErrInvalidCuts,
 	C.riskbands_Problem_invalid_counts: ErrInvalidCounts,

@@ -49,6 +49,10 @@ type Limits struct {
 
 	Trend Trend
 
+	// MinEvents is the fewest rows in a band whose outcome is true, and also the fewest whose outcome
+	// is false. Zero means no limit.
+	MinEvents int
+
 	// MaxMemory is the most bytes that the fit may hold at a time, beside the column and the
 	// outcomes. Zero means 2 GiB plus 32 bytes for each row of the column.
 	MaxMemory int
@@ -96,9 +100,10 @@ var (
 	ErrLengthsDiffer = errors.New("riskbands: the column and the outcomes differ in length")
 	ErrInvalidLimits = errors.New("riskbands: MinRows must be at least 1 and at most MaxRows, " +
 		"no limit may be negative, and Trend must be one of the constants")
-	ErrTooFewRows = errors.New("riskbands: fewer than MinRows values are present")
-	ErrNoBandsFit = errors.New("riskbands: the fine groups can't be merged into bands within the limits; " +
-		"try raising MaxRows, MaxBands or FineGroups")
+	ErrTooFewRows   = errors.New("riskbands: fewer than MinRows values are present")
+	ErrTooFewEvents = errors.New("riskbands: the rows that have a value hold fewer than MinEvents of one outcome")
+	ErrNoBandsFit   = errors.New("riskbands: the fine groups can't be merged into bands within the limits; " +
+		"try raising MaxRows, MaxBands or FineGroups, or lowering MinEvents")
 	ErrInvalidCuts   = errors.New("riskbands: the cut points must be strictly ascending numbers")
 	ErrInvalidCounts = errors.New("riskbands: the banding needs a count for each band, " +
 		"with none negative and a total from 1 to math.MaxInt64")

@@ -1,0 +1,74 @@
+package riskbands
+
+import (
+	"math"
+	"slices"
+	"testing"
+)
+
+// withMissing adds rows that have no wait.
+func withMissing(missing Band, waits ...Band) (column []float64, outcomes []bool) {
+	column, outcomes = columnOf(waits...)
+	for row := range missing.Rows {
+		column = append(column, nan)
+		outcomes = append(outcomes, row < missing.Events)
+	}
+	return column, outcomes
+}
+
+// fitWaits fits the column that columnOf makes, with a MinRows of 1.
+func fitWaits(t *testing.T, limits Limits, waits ...Band) Banding {
+	t.Helper()
+	column, outcomes := columnOf(waits...)
+	limits.MinRows = 1
+	banding, err := Fit(column, outcomes, limits)
+	expectError(t, err, nil)
+	return banding
+}
+
+func TestMeetingALimitExactlyIsEnough(t *testing.T) {
+	for trend, waits := range map[Trend][]Band{Rising: {{50, 20}, {50, 30}}, Falling: {{50, 30}, {50, 20}}} {
+		split := fitWaits(t, Limits{MinEvents: 20}, waits...)
+		expectEqual(t, split, Banding{Cuts{1}, []Band{{}, waits[0], waits[1]}, trend})
+
+		for _, limits := range []Limits{{MinEvents: 21}} {
+			whole := fitWaits(t, limits, waits...)
+			expectEqual(t, whole, Banding{nil, []Band{{}, {100, 50}}, NoTrend})
+		}
+	}
+}
+
+func TestEachOrdinaryBandNeedsBothOutcomes(t *testing.T) {
+	column, outcomes := withMissing(Band{3, 0}, []Band{{100, 0}, {100, 5}, {100, 40}, {100, 98}}...)
+	banding, err := Fit(column, outcomes, Limits{MinRows: 1, MinEvents: 5})
+	expectError(t, err, nil)
+	expectEqual(t, banding, Banding{Cuts{2}, []Band{{3, 0}, {200, 5}, {200, 138}}, Rising})
+
+	banding, err = Fit(column, outcomes, Limits{MinRows: 1, MinEvents: 6})
+	expectError(t, err, nil)
+	expectEqual(t, banding, Banding{nil, []Band{{3, 0}, {400, 143}}, NoTrend})
+}
+
+func TestMissingValuesDoNotMakeUpForTooFewEvents(t *testing.T) {
+	for missing, wait := range map[Band]Band{{50, 50}: {100, 2}, {50, 0}: {100, 98}} {
+		column, outcomes := withMissing(missing, wait, wait)
+		before := slices.Clone(column)
+		for limits, want := range map[Limits]error{
+			{MinRows: 1, MinEvents: 5}:               ErrTooFewEvents,
+			{MinRows: 1, MinEvents: math.MaxInt}:     ErrTooFewEvents,
+			{MinRows: 1, MinEvents: 5, MaxRows: 99}:  ErrTooFewEvents,
+			{MinRows: 1, MinEvents: 5, MaxMemory: 1}: ErrTooFewEvents,
+			{MinRows: 201, MinEvents: 5}:             ErrTooFewRows,
+			{MinRows: 1, MinEvents: -1}:              ErrInvalidLimits,
+		} {
+			_, err := FitAndRecode(column, outcomes, limits)
+			expectError(t, err, want)
+		}
+		_, err := FitAndRecode(column, outcomes[1:], Limits{MinRows: 1, MinEvents: 5})
+		expectError(t, err, ErrLengthsDiffer)
+		expectEqual(t, slices.Compare(column, before), 0)
+
+		_, err = Fit(column, outcomes, Limits{MinRows: 1, MinEvents: 4})
+		expectError(t, err, nil)
+	}
+}
