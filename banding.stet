@@ -28,6 +28,9 @@ pub spec fn Banding.meets(self, limits: Limits) -> Bool {
       min(band.events, band.rows - band.events) >= limits.min_events
     }
     and every number in 2..@bands.size { follows(@bands[number - 1], @bands[number], @trend) }
+    and every number in 2..@bands.size {
+      limits.are_met_between(@bands[number - 1], @bands[number])
+    }
 }
 
 spec fn follows(lower: Tally, upper: Tally, trend: Trend?) -> Bool {

@@ -1,5 +1,6 @@
 // What the caller asks of the ordinary bands. None of it applies to the band for missing values.
 
+import ./contrast { basis_points, gap_reaches, have_gap }
 import ./tally { Tally }
 
 export const default_max_bands = 5
@@ -26,6 +27,8 @@ pub data Limits {
   trend: Trend? = none,
   // The fewest rows of each outcome in a band.
   min_events: Int = 0,
+  // The least difference between neighbors' rates, in basis points.
+  min_gap: Int = 0,
 }
 
 pub fn Limits.are_valid(self) -> Bool {
@@ -34,6 +37,7 @@ pub fn Limits.are_valid(self) -> Bool {
     and @max_bands >= 1
     and @fine_groups >= 1
     and @min_events >= 0
+    and 0 <= @min_gap <= basis_points
 }
 
 pub fn Limits.allows_size(self, rows: Int) -> Bool {
@@ -46,4 +50,19 @@ pub fn Limits.has_enough_events(self, band: Tally) -> Bool {
 
 pub fn Limits.allows_band(self, band: Tally) -> Bool {
   @allows_size(band.rows) and @has_enough_events(band)
+}
+
+// Says that the two bands differ by enough to be neighbors.
+pub spec fn Limits.are_met_between(self, a: Tally, b: Tally) -> Bool {
+  opaque
+
+  gap_reaches(a.rows, a.events, b.rows, b.events, @min_gap)
+}
+
+pub fn Limits.allows_neighbors(self, a: Tally, b: Tally) -> Bool {
+  proved require a.rows > 0 and b.rows > 0
+
+  claim result == @are_met_between(a, b)
+
+  have_gap(a, b, @min_gap)
 }

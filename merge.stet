@@ -133,7 +133,7 @@ fn Round.next_frontier(self, end: Size, groups: [Tally], limits: Limits) -> List
 
     // The plans that this band may follow come first, and the last of them has the least error.
     earlier = @frontiers[start]
-    usable = earlier.partition_point(plan => plan.allows_next(tally))
+    usable = earlier.partition_point(plan => plan.can_add(tally, limits))
     spec before = candidates
     if usable > 0 { candidates.push(earlier[usable - 1].followed_by(span)) }
     proof one_more_start(before, candidates, self, usable, groups, span, limits)

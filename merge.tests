@@ -101,6 +101,9 @@ fn is_acceptable(bands: [Tally], limits: Limits) -> Bool {
   rises = rates.is_sorted() and limits.trend != :falling
   falls = rates.reversed().is_sorted() and limits.trend != :rising
   (rises or falls)
+    and every at in 1..rates.size {
+      (rates[at] - rates[at - 1]).abs() * 10_000 >= limits.min_gap * common_multiple
+    }
     and bands.size <= limits.max_bands
     and bands.all(band => limits.min_rows <= band.rows <= (limits.max_rows else band.rows))
     and bands.all(band => limits.min_events <= band.events <= band.rows - limits.min_events)
@@ -138,5 +141,10 @@ test "no other way to cut the groups is better" (seed: u64, trend: Trend?) {
     limits = Limits { min_rows, max_rows, max_bands: 1 + rng.below(6), trend }
     expect_the_best(groups, limits)
     expect_the_best(groups, Limits { ..limits, min_events: rng.below(3) })
+    expect_the_best(groups, Limits {
+      ..limits,
+      min_events: rng.below(2),
+      min_gap: 500 * rng.below(12),
+    })
   }
 }

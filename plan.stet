@@ -25,6 +25,10 @@ pub spec fn Span.adds_up(self, groups: [Tally]) -> Bool {
     and @tally.events == event_count(groups[@start..@end])
 }
 
+pub spec fn may_follow(lower: Tally, upper: Tally, limits: Limits, trend: Trend) -> Bool {
+  trend.allows(lower, upper) and limits.are_met_between(lower, upper)
+}
+
 // Says that the bands cover `groups[..end]` in order, and meet the limits and the trend.
 pub spec fn is_merging(
   spans: [Span],
@@ -39,7 +43,7 @@ pub spec fn is_merging(
       span.adds_up(groups)
         and limits.allows_band(span.tally)
         and span.start == (if at == 0 { 0 } else { spans[at - 1].end })
-        and (at == 0 or trend.allows(spans[at - 1].tally, span.tally))
+        and (at == 0 or may_follow(spans[at - 1].tally, span.tally, limits, trend))
     }
 }
 
@@ -87,6 +91,15 @@ pub fn Plan.allows_next(self, band: Tally) -> Bool {
   claim if band.rows > 0 { result == @has_room_for(band) }
 
   @spans.is_empty() or @trend.allows(@last_tally(), band)
+}
+
+// Returns true if the band keeps to the trend, and differs enough from the last one.
+pub fn Plan.can_add(self, band: Tally, limits: Limits) -> Bool {
+  proved require band.rows > 0
+
+  claim result == (@spans.is_empty() or may_follow(@last_tally(), band, limits, @trend))
+
+  @allows_next(band) and (@spans.is_empty() or limits.allows_neighbors(@last_tally(), band))
 }
 
 pub fn Plan.followed_by(self, span: Span) -> Plan {

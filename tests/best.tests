@@ -39,6 +39,10 @@ fn lacks_events(band: Tally, limits: Limits) -> Bool {
   band.events < limits.min_events or band.rows - band.events < limits.min_events
 }
 
+fn are_too_alike(a: Tally, b: Tally, limits: Limits) -> Bool {
+  (a.events * b.rows - b.events * a.rows).abs() * 10_000 / (a.rows * b.rows) < limits.min_gap
+}
+
 // Returns the banding with its trend filled in, or none if it breaks a limit.
 fn within(limits: Limits, banding: Banding) -> Banding? {
   bands = banding.bands[1..]
@@ -48,6 +52,8 @@ fn within(limits: Limits, banding: Banding) -> Banding? {
   }
 
   if bands.any(band => lacks_events(band, limits)) { return none }
+
+  if any at in 1..bands.size { are_too_alike(bands[at - 1], bands[at], limits) } { return none }
 
   // These counts are small enough for floats to put their rates in order.
   rates = bands.map(band => F64(band.events) / F64(band.rows))
@@ -175,6 +181,7 @@ test "the fit is the best for columns of up to 1,000 rows, in any order" (
 
   expect_the_best(rows, limits)
   expect_the_best(rows, Limits { ..limits, min_events: rng.below(1 + present / 8) })
+  expect_the_best(rows, Limits { ..limits, min_events: rng.below(3), min_gap: rng.below(3_000) })
 
   // Where several bandings are the best, the order of the rows doesn't choose among them.
   found = fit_rows(rows, limits) catch _ { return }

@@ -141,6 +141,7 @@ func limitsToC(limits Limits) (C.riskbands_Limits, error) {
 		fine_groups: C.int64_t(cmp.Or(limits.FineGroups, C.riskbands_default_fine_groups)),
 		trend:       trend,
 		min_events:  C.int64_t(limits.MinEvents),
+		min_gap:     C.int64_t(limits.MinGap),
 	}, nil
 }
 

@@ -53,6 +53,10 @@ type Limits struct {
 	// is false. Zero means no limit.
 	MinEvents int
 
+	// MinGap is the least difference between the rates of neighboring bands, in basis points, so 250
+	// means 2.5 percentage points. It's at most 10,000, and zero means no limit.
+	MinGap int
+
 	// MaxMemory is the most bytes that the fit may hold at a time, beside the column and the
 	// outcomes. Zero means 2 GiB plus 32 bytes for each row of the column.
 	MaxMemory int
@@ -99,11 +103,11 @@ type BandDrift struct {
 var (
 	ErrLengthsDiffer = errors.New("riskbands: the column and the outcomes differ in length")
 	ErrInvalidLimits = errors.New("riskbands: MinRows must be at least 1 and at most MaxRows, " +
-		"no limit may be negative, and Trend must be one of the constants")
+		"no limit may be negative, MinGap must be at most 10,000, and Trend must be one of the constants")
 	ErrTooFewRows   = errors.New("riskbands: fewer than MinRows values are present")
 	ErrTooFewEvents = errors.New("riskbands: the rows that have a value hold fewer than MinEvents of one outcome")
 	ErrNoBandsFit   = errors.New("riskbands: the fine groups can't be merged into bands within the limits; " +
-		"try raising MaxRows, MaxBands or FineGroups, or lowering MinEvents")
+		"try raising MaxRows, MaxBands or FineGroups, or lowering MinEvents or MinGap")
 	ErrInvalidCuts   = errors.New("riskbands: the cut points must be strictly ascending numbers")
 	ErrInvalidCounts = errors.New("riskbands: the banding needs a count for each band, " +
 		"with none negative and a total from 1 to math.MaxInt64")
