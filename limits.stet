@@ -1,6 +1,6 @@
 // What the caller asks of the ordinary bands. None of it applies to the band for missing values.
 
-import ./contrast { basis_points, gap_reaches, have_gap }
+import ./contrast { basis_points, chi_square_reaches, gap_reaches, have_chi_square, have_gap }
 import ./tally { Tally }
 
 export const default_max_bands = 5
@@ -29,6 +29,8 @@ pub data Limits {
   min_events: Int = 0,
   // The least difference between neighbors' rates, in basis points.
   min_gap: Int = 0,
+  // The least chi-square between neighbors.
+  min_chi_square: Int = 0,
 }
 
 pub fn Limits.are_valid(self) -> Bool {
@@ -38,6 +40,7 @@ pub fn Limits.are_valid(self) -> Bool {
     and @fine_groups >= 1
     and @min_events >= 0
     and 0 <= @min_gap <= basis_points
+    and @min_chi_square >= 0
 }
 
 pub fn Limits.allows_size(self, rows: Int) -> Bool {
@@ -57,6 +60,7 @@ pub spec fn Limits.are_met_between(self, a: Tally, b: Tally) -> Bool {
   opaque
 
   gap_reaches(a.rows, a.events, b.rows, b.events, @min_gap)
+    and chi_square_reaches(a.rows, a.events, b.rows, b.events, @min_chi_square)
 }
 
 pub fn Limits.allows_neighbors(self, a: Tally, b: Tally) -> Bool {
@@ -64,5 +68,9 @@ pub fn Limits.allows_neighbors(self, a: Tally, b: Tally) -> Bool {
 
   claim result == @are_met_between(a, b)
 
-  have_gap(a, b, @min_gap)
+  have_gap(a, b, @min_gap) and have_chi_square(a, b, @min_chi_square)
 }
+
+// Returns true if a band's rate is all that decides which bands may follow it. A chi-square depends
+// on its size as well.
+pub fn Limits.only_compares_rates(self) -> Bool { @min_chi_square <= 0 }

@@ -5,6 +5,10 @@
 // has a frontier: the plans that no other beats on both error and room left for the next rate.
 // The search ends at the limit on bands, or once a round gains nothing. With g groups and b rounds,
 // it takes about b * g^2 * log g steps.
+//
+// A limit on chi-square makes a last band's size matter too, so a plan with more error and less
+// room may be the only one that some band can follow. A frontier then keeps the best plan for every
+// last band, and is searched from its best plan down. That takes up to b * g^3 steps.
 
 part proofs/merge
 
@@ -17,7 +21,8 @@ import ./plan {
 import ./tally { Tally, event_count, row_count }
 
 // `frontiers[end]` has the plans that merge `groups[..end]` into `band_count` bands. Along a
-// frontier, the errors fall and the last bands' rates follow the trend.
+// frontier, the errors fall. If the limits only compare rates, the last bands' also follow the
+// trend.
 type Round { trend: Trend, band_count: Int, frontiers: List<List<Plan>> }
 
 spec fn Round.is_sound(self, groups: [Tally], limits: Limits) -> Bool {
@@ -131,27 +136,41 @@ fn Round.next_frontier(self, end: Size, groups: [Tally], limits: Limits) -> List
       continue
     }
 
-    // The plans that this band may follow come first, and the last of them has the least error.
     earlier = @frontiers[start]
-    usable = earlier.partition_point(plan => plan.can_add(tally, limits))
+    usable = last_usable(earlier, tally, limits)
     spec before = candidates
-    if usable > 0 { candidates.push(earlier[usable - 1].followed_by(span)) }
-    proof one_more_start(before, candidates, self, usable, groups, span, limits)
+    if usable is some(at) { candidates.push(earlier[at].followed_by(span)) }
+    proof one_more_start(before, candidates, self, (usable else -1) + 1, groups, span, limits)
   }
 
   spec all = candidates
-  frontier = frontier_of(candidates)
+  frontier = frontier_of(candidates, limits)
   proof thinning_is_no_loss(all, frontier, groups, end, limits, @trend, @band_count + 1)
   frontier
 }
 
+// Finds the last plan that can add the band, which is the one with the least error.
+fn last_usable(frontier: [Plan], band: Tally, limits: Limits) -> Int? {
+  proved require band.rows > 0
+
+  if not limits.only_compares_rates() {
+    return frontier.find_last_where(plan => plan.can_add(band, limits))
+  }
+
+  // The plans that can add it come first.
+  usable = frontier.partition_point(plan => plan.can_add(band, limits))
+  if usable > 0 { usable - 1 } else { none }
+}
+
 // Returns true if a plan beats all of the earlier round's that have the same end, and that leave as
-// much room for the next rate.
+// much room for the next rate. If sizes matter too, any plan may be a gain.
 fn Round.gains_on(self, earlier: Round, groups: [Tally], limits: Limits) -> Bool {
   proved require @is_sound(groups, limits) and earlier.is_sound(groups, limits)
   proved require @trend == earlier.trend and @band_count > earlier.band_count
 
   claim result or earlier.matches(self)
+
+  if not limits.only_compares_rates() { return @frontiers.any(frontier => not frontier.is_empty()) }
 
   for end, frontier in @frontiers {
     rivals = earlier.frontiers[end]
@@ -164,8 +183,9 @@ fn Round.gains_on(self, earlier: Round, groups: [Tally], limits: Limits) -> Bool
   false
 }
 
-// Orders the plans by their last bands' rates, and keeps those that beat all that come before.
-fn frontier_of(take plans: List<Plan>) -> List<Plan> {
+// Orders the plans by their last bands' rates, and keeps those that beat all that come before. If
+// sizes matter too, it keeps them all, and orders them by error.
+fn frontier_of(take plans: List<Plan>, limits: Limits) -> List<Plan> {
   proved require every plan in plans { not plan.spans.is_empty() }
   proved require every plan in plans {
     plan.trend == plans[0].trend and plan.spans.size == plans[0].spans.size
@@ -184,6 +204,13 @@ fn frontier_of(take plans: List<Plan>) -> List<Plan> {
     every i in 0..j {
       last_level(sorted[i].spans, sorted[i].trend) <= last_level(sorted[j].spans, sorted[j].trend)
     }
+  }
+
+  if not limits.only_compares_rates() {
+    // The sort is stable, so a tie goes to the same plan as it does below.
+    plans.sort_with((a, b) => a.beats(b))
+    plans.reverse()
+    return plans
   }
 
   var frontier = List<Plan>()

@@ -96,11 +96,21 @@ fn rates_of(bands: [Tally]) -> List<Int> {
   bands.map(band => band.events * (common_multiple / band.rows))
 }
 
+// A chi-square is the rows times the share of their squared error that the split takes away.
+fn whole_chi_square(a: Tally, b: Tally) -> Int {
+  both = Tally { rows: a.rows + b.rows, events: a.events + b.events }
+  error = scaled_error([both])
+  if error == 0 { 0 } else { both.rows * (error - scaled_error([a, b])) / error }
+}
+
 fn is_acceptable(bands: [Tally], limits: Limits) -> Bool {
   rates = rates_of(bands)
   rises = rates.is_sorted() and limits.trend != :falling
   falls = rates.reversed().is_sorted() and limits.trend != :rising
   (rises or falls)
+    and every at in 1..bands.size {
+      whole_chi_square(bands[at - 1], bands[at]) >= limits.min_chi_square
+    }
     and every at in 1..rates.size {
       (rates[at] - rates[at - 1]).abs() * 10_000 >= limits.min_gap * common_multiple
     }
@@ -145,6 +155,7 @@ test "no other way to cut the groups is better" (seed: u64, trend: Trend?) {
       ..limits,
       min_events: rng.below(2),
       min_gap: 500 * rng.below(12),
+      min_chi_square: rng.below(4),
     })
   }
 }

@@ -44,7 +44,9 @@ spec fn input_problem(column: [F64], outcomes: [Bool], limits: Limits) -> Proble
   }
 
   if limits.max_rows is some(most) and most < limits.min_rows { return :invalid_limits }
-  if limits.min_events < 0 or not (0 <= limits.min_gap <= 10_000) { return :invalid_limits }
+  if limits.min_events < 0 or limits.min_chi_square < 0 or not (0 <= limits.min_gap <= 10_000) {
+    return :invalid_limits
+  }
 
   present = column.count(value => not value.is_nan())
   events = present_events(column, outcomes)
@@ -60,6 +62,7 @@ spec fn has_room_for_one_band(column: [F64], outcomes: [Bool], limits: Limits) -
     and limits.max_bands >= 1
     and limits.fine_groups >= 1
     and 0 <= limits.min_gap <= 10_000
+    and limits.min_chi_square >= 0
     and 1 <= limits.min_rows <= present <= (limits.max_rows else present)
     and 0 <= limits.min_events <= present_events(column, outcomes) <= present - limits.min_events
 }

@@ -40,7 +40,16 @@ fn lacks_events(band: Tally, limits: Limits) -> Bool {
 }
 
 fn are_too_alike(a: Tally, b: Tally, limits: Limits) -> Bool {
-  (a.events * b.rows - b.events * a.rows).abs() * 10_000 / (a.rows * b.rows) < limits.min_gap
+  apart = (a.events * b.rows - b.events * a.rows).abs()
+  (rows, events) = (a.rows + b.rows, a.events + b.events)
+  gap = apart * 10_000 / (a.rows * b.rows)
+  chi_square = if apart == 0 {
+    0
+  } else {
+    rows * apart.pow(2) / (a.rows * b.rows * events * (rows - events))
+  }
+
+  gap < limits.min_gap or chi_square < limits.min_chi_square
 }
 
 // Returns the banding with its trend filled in, or none if it breaks a limit.
@@ -187,4 +196,48 @@ test "the fit is the best for columns of up to 1,000 rows, in any order" (
   found = fit_rows(rows, limits) catch _ { return }
   rng.shuffle(edit rows)
   expect fit_rows(rows, limits) == found
+}
+
+// Rates that mostly follow a trend give many bands, so the choice of each cut depends on the
+// others.
+test "the fit is the best for a noisy slope, under any mix of the limits on noise" (
+  seed: u64,
+  trend: Trend?,
+) {
+  var rng = random.new(seed)
+  value_count = 2 + rng.below(7)
+  counts = List.filled_by(value_count, at => {
+    size = 1 + rng.below([10, 120][rng.below(2)])
+    (size, size * (at + rng.below(4)) / (value_count + 2))
+  })
+
+  rows = rows_for(if rng.below(2) == 0 { counts } else { counts.reversed() })
+  expect_the_best(rows, Limits {
+    min_rows: 1,
+    max_rows: if rng.below(3) > 0 { none } else { 1 + rows.size / 2 },
+    max_bands: 2 + rng.below(6),
+    trend,
+    min_events: rng.below(2) * rng.below(8),
+    min_gap: rng.below(2) * rng.below(2_500),
+    min_chi_square: rng.below(10),
+  })
+}
+
+// Equal sizes make many ties, which the proofs leave open.
+test "limits on noise that the answer already meets don't change it" (seed: u64) {
+  var rng = random.new(seed)
+  for _ in 0..20 {
+    size = 2 + rng.below(6)
+    rows = rows_for(List.filled_by(2 + rng.below(8), _ => (size, rng.below(size + 1))))
+    plain = Limits { min_rows: 1, max_bands: 2 + rng.below(3) }
+    strict = Limits {
+      ..plain,
+      min_events: rng.below(2),
+      min_gap: rng.below(2),
+      min_chi_square: rng.below(2),
+    }
+
+    found = fit_rows(rows, plain)
+    if within(strict, found) is not none { expect fit_rows(rows, strict) == found }
+  }
 }

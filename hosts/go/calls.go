@@ -135,13 +135,14 @@ func limitsToC(limits Limits) (C.riskbands_Limits, error) {
 		return C.riskbands_Limits{}, ErrInvalidLimits
 	}
 	return C.riskbands_Limits{
-		min_rows:    C.int64_t(limits.MinRows),
-		max_rows:    C.riskbands_IntOrNone{is_some: limits.MaxRows != 0, value: C.int64_t(limits.MaxRows)},
-		max_bands:   C.int64_t(cmp.Or(limits.MaxBands, C.riskbands_default_max_bands)),
-		fine_groups: C.int64_t(cmp.Or(limits.FineGroups, C.riskbands_default_fine_groups)),
-		trend:       trend,
-		min_events:  C.int64_t(limits.MinEvents),
-		min_gap:     C.int64_t(limits.MinGap),
+		min_rows:       C.int64_t(limits.MinRows),
+		max_rows:       C.riskbands_IntOrNone{is_some: limits.MaxRows != 0, value: C.int64_t(limits.MaxRows)},
+		max_bands:      C.int64_t(cmp.Or(limits.MaxBands, C.riskbands_default_max_bands)),
+		fine_groups:    C.int64_t(cmp.Or(limits.FineGroups, C.riskbands_default_fine_groups)),
+		trend:          trend,
+		min_events:     C.int64_t(limits.MinEvents),
+		min_gap:        C.int64_t(limits.MinGap),
+		min_chi_square: C.int64_t(limits.MinChiSquare),
 	}, nil
 }
 

@@ -30,10 +30,10 @@ func fitWaits(t *testing.T, limits Limits, waits ...Band) Banding {
 
 func TestMeetingALimitExactlyIsEnough(t *testing.T) {
 	for trend, waits := range map[Trend][]Band{Rising: {{50, 20}, {50, 30}}, Falling: {{50, 30}, {50, 20}}} {
-		split := fitWaits(t, Limits{MinEvents: 20, MinGap: 2_000}, waits...)
+		split := fitWaits(t, Limits{MinEvents: 20, MinGap: 2_000, MinChiSquare: 4}, waits...)
 		expectEqual(t, split, Banding{Cuts{1}, []Band{{}, waits[0], waits[1]}, trend})
 
-		for _, limits := range []Limits{{MinEvents: 21}, {MinGap: 2_001}, {MinGap: 10_000}} {
+		for _, limits := range []Limits{{MinEvents: 21}, {MinGap: 2_001}, {MinGap: 10_000}, {MinChiSquare: 5}, {MinChiSquare: math.MaxInt}} {
 			whole := fitWaits(t, limits, waits...)
 			expectEqual(t, whole, Banding{nil, []Band{{}, {100, 50}}, NoTrend})
 		}
@@ -56,14 +56,15 @@ func TestMissingValuesDoNotMakeUpForTooFewEvents(t *testing.T) {
 		column, outcomes := withMissing(missing, wait, wait)
 		before := slices.Clone(column)
 		for limits, want := range map[Limits]error{
-			{MinRows: 1, MinEvents: 5}:                 ErrTooFewEvents,
-			{MinRows: 1, MinEvents: math.MaxInt}:       ErrTooFewEvents,
-			{MinRows: 1, MinEvents: 5, MaxRows: 99}:    ErrTooFewEvents,
-			{MinRows: 1, MinEvents: 5, MaxMemory: 1}:   ErrTooFewEvents,
-			{MinRows: 201, MinEvents: 5}:               ErrTooFewRows,
-			{MinRows: 1, MinEvents: -1}:                ErrInvalidLimits,
-			{MinRows: 1, MinEvents: 5, MinGap: -1}:     ErrInvalidLimits,
-			{MinRows: 1, MinEvents: 5, MinGap: 10_001}: ErrInvalidLimits,
+			{MinRows: 1, MinEvents: 5}:                   ErrTooFewEvents,
+			{MinRows: 1, MinEvents: math.MaxInt}:         ErrTooFewEvents,
+			{MinRows: 1, MinEvents: 5, MaxRows: 99}:      ErrTooFewEvents,
+			{MinRows: 1, MinEvents: 5, MaxMemory: 1}:     ErrTooFewEvents,
+			{MinRows: 201, MinEvents: 5}:                 ErrTooFewRows,
+			{MinRows: 1, MinEvents: -1}:                  ErrInvalidLimits,
+			{MinRows: 1, MinEvents: 5, MinGap: -1}:       ErrInvalidLimits,
+			{MinRows: 1, MinEvents: 5, MinGap: 10_001}:   ErrInvalidLimits,
+			{MinRows: 1, MinEvents: 5, MinChiSquare: -1}: ErrInvalidLimits,
 		} {
 			_, err := FitAndRecode(column, outcomes, limits)
 			expectError(t, err, want)
@@ -81,6 +82,23 @@ func TestSmallStepsAreMergedAway(t *testing.T) {
 	waits := []Band{{1_000, 115}, {1_000, 120}, {1_000, 125}, {1_000, 300}, {1_000, 310}}
 	expectEqual(t, fitWaits(t, Limits{}, waits...).Cuts, Cuts{1, 2, 3, 4})
 	expectEqual(t, fitWaits(t, Limits{MinGap: 100}, waits...).Cuts, Cuts{3, 4})
+
+	banding := fitWaits(t, Limits{MinChiSquare: 9}, waits...)
+	expectEqual(t, banding, Banding{Cuts{3}, []Band{{}, {3_000, 360}, {2_000, 610}}, Rising})
+}
+
+func TestAChiSquareMayMoveACut(t *testing.T) {
+	waits := []Band{{50, 10}, {200, 85}, {20, 15}, {100, 65}}
+	expectEqual(t, fitWaits(t, Limits{}, waits...).Cuts, Cuts{1, 2})
+
+	banding := fitWaits(t, Limits{MinChiSquare: 9}, waits...)
+	expectEqual(t, banding, Banding{Cuts{1, 3}, []Band{{}, {50, 10}, {220, 100}, {100, 65}}, Rising})
+}
+
+// For the first three waits alone, it would be better to cut at 2.
+func TestAWorseStartIsKeptIfOnlyItLeavesEnoughChiSquare(t *testing.T) {
+	banding := fitWaits(t, Limits{MinChiSquare: 9}, []Band{{200, 20}, {500, 90}, {200, 55}, {500, 165}}...)
+	expectEqual(t, banding, Banding{Cuts{1, 3}, []Band{{}, {200, 20}, {700, 145}, {500, 165}}, Rising})
 }
 
 func TestNoLimitGivesWayToMaxRows(t *testing.T) {
@@ -91,11 +109,13 @@ func TestNoLimitGivesWayToMaxRows(t *testing.T) {
 	column, outcomes := columnOf(waits...)
 	_, err := Fit(column, outcomes, Limits{MinRows: 1, MaxRows: 100, MinGap: 1})
 	expectError(t, err, ErrNoBandsFit)
+	_, err = Fit(column, outcomes, Limits{MinRows: 1, MaxRows: 100, MinChiSquare: 1})
+	expectError(t, err, ErrNoBandsFit)
 
 	column, outcomes = columnOf(Band{100, 0}, Band{100, 50})
 	_, err = Fit(column, outcomes, Limits{MinRows: 1, MaxRows: 100, MinEvents: 1})
 	expectError(t, err, ErrNoBandsFit)
-	for _, name := range []string{"MaxRows", "MinEvents", "MinGap"} {
+	for _, name := range []string{"MaxRows", "MinEvents", "MinGap", "MinChiSquare"} {
 		if !strings.Contains(fmt.Sprint(err), name) {
 			t.Errorf("the error doesn't name %s: %v", name, err)
 		}
@@ -104,8 +124,8 @@ func TestNoLimitGivesWayToMaxRows(t *testing.T) {
 
 func TestOneEventInFourMillionRowsDecides(t *testing.T) {
 	upper := Band{2_000_000, 1_001_500}
-	expectEqual(t, fitWaits(t, Limits{MinGap: 15}, Band{2_000_000, 998_500}, upper).Cuts, Cuts{1})
-	for _, limits := range []Limits{{MinGap: 15}} {
+	expectEqual(t, fitWaits(t, Limits{MinGap: 15, MinChiSquare: 9}, Band{2_000_000, 998_500}, upper).Cuts, Cuts{1})
+	for _, limits := range []Limits{{MinGap: 15}, {MinChiSquare: 9}} {
 		expectEqual(t, fitWaits(t, limits, Band{2_000_000, 998_501}, upper).Cuts, nil)
 	}
 }

@@ -57,6 +57,10 @@ type Limits struct {
 	// means 2.5 percentage points. It's at most 10,000, and zero means no limit.
 	MinGap int
 
+	// MinChiSquare is the least chi-square between neighboring bands. Zero means no limit, and 9 is a
+	// good choice. The textbook 4 doesn't mean 95% confidence, since a fit picks the best of many cuts.
+	MinChiSquare int
+
 	// MaxMemory is the most bytes that the fit may hold at a time, beside the column and the
 	// outcomes. Zero means 2 GiB plus 32 bytes for each row of the column.
 	MaxMemory int
@@ -107,7 +111,7 @@ var (
 	ErrTooFewRows   = errors.New("riskbands: fewer than MinRows values are present")
 	ErrTooFewEvents = errors.New("riskbands: the rows that have a value hold fewer than MinEvents of one outcome")
 	ErrNoBandsFit   = errors.New("riskbands: the fine groups can't be merged into bands within the limits; " +
-		"try raising MaxRows, MaxBands or FineGroups, or lowering MinEvents or MinGap")
+		"try raising MaxRows, MaxBands or FineGroups, or lowering MinEvents, MinGap or MinChiSquare")
 	ErrInvalidCuts   = errors.New("riskbands: the cut points must be strictly ascending numbers")
 	ErrInvalidCounts = errors.New("riskbands: the banding needs a count for each band, " +
 		"with none negative and a total from 1 to math.MaxInt64")
