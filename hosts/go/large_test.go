@@ -114,13 +114,55 @@ func TestUnlimitedBandsAreCheapWheneverFewAreFound(t *testing.T) {
 				outcomes[row] = draw < levels[row*len(levels)/rows]
 			}
 
-			expectSpareBandsAreCheap(t, column, outcomes, Limits{
+			limits := Limits{
 				MinRows:    []int{1, rows / 50, rows / 5}[random.IntN(3)],
 				MaxRows:    []int{0, 0, rows / 2, rows / 4}[random.IntN(4)],
 				FineGroups: groups,
 				Trend:      []Trend{NoTrend, Rising, Falling}[random.IntN(3)],
-			})
+			}
+			expectSpareBandsAreCheap(t, column, outcomes, limits)
+			limits.MinChiSquare = 1 + random.IntN(9)
+			expectSpareBandsAreCheap(t, column, outcomes, limits)
 		})
+	}
+}
+
+// tent has rates that rise evenly and then fall. It's the slowest shape that we know for a limit on
+// chi-square, since the search keeps many plans, and many bands can follow none of them.
+func tent(groups, rowsEach int) (column []float64, outcomes []bool) {
+	waits := make([]Band, groups)
+	for at := range waits {
+		waits[at] = Band{rowsEach, 2 * min(at, groups-at) * rowsEach / groups}
+	}
+	return columnOf(waits...)
+}
+
+func TestLimitsOnNoiseAddUnderATenthOfASecond(t *testing.T) {
+	column, outcomes := tent(100, 100_000)
+	timedFit := func(limits Limits) time.Duration {
+		start := time.Now()
+		_, err := Fit(column, outcomes, limits)
+		expectError(t, err, nil)
+		return time.Since(start)
+	}
+
+	// A busy machine can slow any one call, so the best of a few tries counts.
+	added := time.Hour
+	for range 5 {
+		strict := timedFit(Limits{MinRows: 1, MinEvents: 5, MinGap: 1, MinChiSquare: 9})
+		if added = min(added, strict-timedFit(Limits{MinRows: 1})); added < 100*time.Millisecond {
+			return
+		}
+	}
+	t.Errorf("the limits add %v", added)
+}
+
+func BenchmarkChiSquare(b *testing.B) {
+	column, outcomes := tent(1_000, 100)
+	for b.Loop() {
+		if _, err := Fit(column, outcomes, Limits{MinRows: 1, FineGroups: 1_000, MinChiSquare: 9}); err != nil {
+			b.Fatal(err)
+		}
 	}
 }
 

@@ -95,7 +95,7 @@ func TestNoOtherErrorIsTheOneForMemory(t *testing.T) {
 func TestAnyMemoryLimitGivesTheSameAnswerOrChangesNothing(t *testing.T) {
 	isSame := func(a, b float64) bool { return math.Float64bits(a) == math.Float64bits(b) }
 	random := rand.New(rand.NewPCG(7, 8))
-	for range 200 {
+	for turn := range 300 {
 		before, outcomes := staircase(10 + random.IntN([]int{20, 5_000}[random.IntN(2)]))
 		clear(before[:random.IntN(len(before))])
 		limits := Limits{
@@ -106,9 +106,12 @@ func TestAnyMemoryLimitGivesTheSameAnswerOrChangesNothing(t *testing.T) {
 			Trend:      []Trend{NoTrend, Rising, Falling}[random.IntN(3)],
 			MaxMemory:  math.MaxInt,
 		}
+		if turn >= 200 {
+			limits.MinEvents, limits.MinGap, limits.MinChiSquare = random.IntN(3), random.IntN(500), random.IntN(5)
+		}
 		recoded := slices.Clone(before)
 		want, wantErr := FitAndRecode(recoded, outcomes, limits)
-		if wantErr == ErrInvalidLimits {
+		if wantErr == ErrInvalidLimits || wantErr == ErrTooFewEvents {
 			continue
 		}
 

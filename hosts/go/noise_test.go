@@ -3,6 +3,7 @@ package riskbands
 import (
 	"fmt"
 	"math"
+	"math/rand/v2"
 	"slices"
 	"strings"
 	"testing"
@@ -127,5 +128,31 @@ func TestOneEventInFourMillionRowsDecides(t *testing.T) {
 	expectEqual(t, fitWaits(t, Limits{MinGap: 15, MinChiSquare: 9}, Band{2_000_000, 998_500}, upper).Cuts, Cuts{1})
 	for _, limits := range []Limits{{MinGap: 15}, {MinChiSquare: 9}} {
 		expectEqual(t, fitWaits(t, limits, Band{2_000_000, 998_501}, upper).Cuts, nil)
+	}
+}
+
+// With no limit on noise, nearly every one of these months gets bands that aren't there.
+func TestAChiSquareOfNineSeldomSplitsNoise(t *testing.T) {
+	random := rand.New(rand.NewPCG(11, 12))
+	column, outcomes := make([]float64, 20_000), make([]bool, 20_000)
+	for steps := range 2 {
+		wrongMonths := map[int]int{}
+		for range 50 {
+			for row := range column {
+				column[row] = random.Float64()
+				outcomes[row] = random.Float64() < 0.2+0.1*float64(steps)*math.Round(column[row])
+			}
+			for _, least := range []int{0, 4, 9} {
+				banding, err := Fit(column, outcomes, Limits{MinRows: 1_000, MinChiSquare: least})
+				expectError(t, err, nil)
+				if len(banding.Cuts) != steps {
+					wrongMonths[least]++
+				}
+			}
+		}
+		t.Log(wrongMonths)
+		if wrongMonths[0] < 45 || wrongMonths[4] < 15 || wrongMonths[9] > 10 {
+			t.Errorf("with %d true steps, the months that each limit got wrong are %v", steps, wrongMonths)
+		}
 	}
 }
