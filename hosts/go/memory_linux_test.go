@@ -51,7 +51,7 @@ func TestTheProcessGrowsByNoMoreThanTheLimitAndShrinksAgain(t *testing.T) {
 		"many rows":   {func() ([]float64, []bool) { return staircase(10_000_000) }, Limits{}},
 		"many groups": {func() ([]float64, []bool) { return staircase(100_000) }, Limits{FineGroups: 5_000}},
 		"many bands":  {func() ([]float64, []bool) { return slope(300) }, Limits{FineGroups: 300, MaxBands: math.MaxInt}},
-		"chi-square":  {func() ([]float64, []bool) { return slope(1_000) }, Limits{FineGroups: 1_000, MinChiSquare: 9}},
+		"chi-square":  {func() ([]float64, []bool) { return tent(1_000, 100) }, Limits{FineGroups: 1_000, MinChiSquare: 1}},
 	} {
 		runAlone(t, name, func(t *testing.T) {
 			column, outcomes := each.rows()
