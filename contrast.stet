@@ -30,6 +30,18 @@ pub fn have_gap(a: Tally, b: Tally, least: Int) -> Bool {
   least <= basis_points and basis_points * difference(a, b) >= i128(a.rows) * b.rows * least
 }
 
+// Returns the gap in basis points, as a numerator and a denominator.
+pub fn gap_fraction(n1: Int, e1: Int, n2: Int, e2: Int) -> (big.Integer, big.Integer) {
+  proved require 0 <= e1 <= n1 and 0 <= e2 <= n2
+
+  claim every least: Int {
+    (result.0.value() >= result.1.value() * least) == gap_reaches(n1, e1, n2, e2, least)
+  }
+
+  apart = big.Integer.from_i128(i128(e1) * n2 - i128(e2) * n1).abs()
+  (apart.mul_int(basis_points), big.Integer.from_int(n1).mul_int(n2))
+}
+
 // Up to this many rows in each band, a chi-square is compared without big integers. The search may
 // weigh every three places to cut, so it can't afford those for a column of any usual size.
 const most_quick_rows = 1 << 31

@@ -11,6 +11,7 @@ import ./banding {
   plan_holds_against, search_has_weighed,
 }
 import ./cuts { are_ascending, band_number }
+import ./evidence { evidence_between }
 import ./groups { fine_cuts, has_few_values, separates_all }
 import ./limits
 import ./merge { best_has_no_needless_split, best_plan }
@@ -20,7 +21,9 @@ import ./tally { present_events, row_count, tally_by_band, tally_present }
 
 pub type Banding = banding.Banding
 pub type BandDrift = stability.BandDrift
+pub type Counts = evidence.Counts
 pub type Drift = stability.Drift
+pub type Evidence = evidence.Evidence
 pub type Limits = limits.Limits
 pub type Tally = tally.Tally
 pub type Trend = limits.Trend
@@ -208,6 +211,25 @@ export fn fit_and_recode(edit column: [F64], outcomes: [Bool], limits: Limits) -
   // Nothing may allocate from here on, since a stop for memory has to leave the column as it was.
   recode(edit column, found.cuts)
   found
+}
+
+// Returns the evidence for each cut point. `bands` starts with the band for missing values.
+export fn cut_evidence(cuts: [F64], bands: [Counts]) -> List<Evidence> fails Problem {
+  spec is_sound = bands.size == cuts.size + 2 and every number, band in bands {
+    0 <= band.events <= band.rows and (number == 0 or band.rows > 0)
+  }
+
+  claim if is_sound { succeeds } else { fails :invalid_counts }
+  claim if succeeds {
+    result.size == cuts.size and every at, figures in result {
+      identical(figures, evidence_between(bands[at + 1], bands[at + 2]))
+    }
+  }
+
+  if bands.size != cuts.size + 2 { fail :invalid_counts }
+  if not bands.all(band => 0 <= band.events <= band.rows) { fail :invalid_counts }
+  if bands[1..].any(band => band.rows == 0) { fail :invalid_counts }
+  List.filled_by(cuts.size, at => evidence_between(bands[at + 1], bands[at + 2]))
 }
 
 // Compares a later column with the one that was fitted. `fitted_rows` has the number of rows that

@@ -54,6 +54,29 @@ func Recode(column, cuts []float64) error {
 	})
 }
 
+// MeasureEvidence returns the evidence for each of the banding's cut points, in the same order.
+// It only needs the counts, so it works for a banding that was stored.
+func MeasureEvidence(banding Banding) ([]Evidence, error) {
+	var counts []C.riskbands_Counts
+	for _, band := range banding.Bands {
+		counts = append(counts, C.riskbands_Counts{rows: C.int64_t(band.Rows), events: C.int64_t(band.Events)})
+	}
+	bands := C.riskbands_CountsSlice{data: unsafe.SliceData(counts), size: C.size_t(len(counts))}
+
+	var result C.riskbands_EvidenceListOrProblem
+	var evidence []Evidence
+	err := call(func(heap *C.riskbands_Heap) status {
+		return C.riskbands_try_cut_evidence(heap, lendFloats(banding.Cuts), bands, &result)
+	}, func() error {
+		if result.kind != C.riskbands_EvidenceListOrProblem_ok {
+			return problemAt(unsafe.Pointer(&result.anon0))
+		}
+		evidence = evidenceFromC((*C.riskbands_EvidenceList)(unsafe.Pointer(&result.anon0)))
+		return nil
+	})
+	return evidence, err
+}
+
 // MeasureDrift compares a later column with the one that the banding was fitted to. The column has
 // to hold values and not band numbers, so measure it before you recode it.
 func MeasureDrift(later []float64, banding Banding) (Drift, error) {
@@ -163,6 +186,14 @@ func bandingFromC(found *C.riskbands_Banding) Banding {
 		banding.Trend = Falling
 	}
 	return banding
+}
+
+func evidenceFromC(found *C.riskbands_EvidenceList) []Evidence {
+	var evidence []Evidence
+	for _, cut := range unsafe.Slice(found.data, found.size) {
+		evidence = append(evidence, Evidence{Gap: float64(cut.gap), ChiSquare: float64(cut.chi_square)})
+	}
+	return evidence
 }
 
 func driftFromC(found *C.riskbands_Drift) Drift {

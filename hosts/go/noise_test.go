@@ -33,10 +33,12 @@ func TestMeetingALimitExactlyIsEnough(t *testing.T) {
 	for trend, waits := range map[Trend][]Band{Rising: {{50, 20}, {50, 30}}, Falling: {{50, 30}, {50, 20}}} {
 		split := fitWaits(t, Limits{MinEvents: 20, MinGap: 2_000, MinChiSquare: 4}, waits...)
 		expectEqual(t, split, Banding{Cuts{1}, []Band{{}, waits[0], waits[1]}, trend})
+		expectEqual(t, evidenceFor(t, split), []Evidence{{Gap: 2_000, ChiSquare: 4}})
 
 		for _, limits := range []Limits{{MinEvents: 21}, {MinGap: 2_001}, {MinGap: 10_000}, {MinChiSquare: 5}, {MinChiSquare: math.MaxInt}} {
 			whole := fitWaits(t, limits, waits...)
 			expectEqual(t, whole, Banding{nil, []Band{{}, {100, 50}}, NoTrend})
+			expectEqual(t, evidenceFor(t, whole), nil)
 		}
 	}
 }
@@ -86,6 +88,9 @@ func TestSmallStepsAreMergedAway(t *testing.T) {
 
 	banding := fitWaits(t, Limits{MinChiSquare: 9}, waits...)
 	expectEqual(t, banding, Banding{Cuts{3}, []Band{{}, {3_000, 360}, {2_000, 610}}, Rising})
+	evidence := evidenceFor(t, banding)[0]
+	expectEqual(t, evidence.Gap, 1_850)
+	expectEqual(t, fmt.Sprintf("%.2f", evidence.ChiSquare), "262.66")
 }
 
 func TestAChiSquareMayMoveACut(t *testing.T) {
@@ -106,6 +111,7 @@ func TestNoLimitGivesWayToMaxRows(t *testing.T) {
 	waits := []Band{{100, 0}, {100, 0}}
 	forced := fitWaits(t, Limits{MaxRows: 100}, waits...)
 	expectEqual(t, forced, Banding{Cuts{1}, []Band{{}, {100, 0}, {100, 0}}, NoTrend})
+	expectEqual(t, evidenceFor(t, forced), []Evidence{{Gap: 0, ChiSquare: 0}})
 
 	column, outcomes := columnOf(waits...)
 	_, err := Fit(column, outcomes, Limits{MinRows: 1, MaxRows: 100, MinGap: 1})
@@ -125,7 +131,9 @@ func TestNoLimitGivesWayToMaxRows(t *testing.T) {
 
 func TestOneEventInFourMillionRowsDecides(t *testing.T) {
 	upper := Band{2_000_000, 1_001_500}
-	expectEqual(t, fitWaits(t, Limits{MinGap: 15, MinChiSquare: 9}, Band{2_000_000, 998_500}, upper).Cuts, Cuts{1})
+	split := fitWaits(t, Limits{MinGap: 15, MinChiSquare: 9}, Band{2_000_000, 998_500}, upper)
+	expectEqual(t, split.Cuts, Cuts{1})
+	expectEqual(t, evidenceFor(t, split), []Evidence{{Gap: 15, ChiSquare: 9}})
 	for _, limits := range []Limits{{MinGap: 15}, {MinChiSquare: 9}} {
 		expectEqual(t, fitWaits(t, limits, Band{2_000_000, 998_501}, upper).Cuts, nil)
 	}

@@ -89,6 +89,13 @@ type Banding struct {
 	Trend Trend
 }
 
+// Evidence says how much the two bands beside a cut point differ. Its figures are rounded, but are
+// never below a MinGap or a MinChiSquare that the bands meet.
+type Evidence struct {
+	Gap       float64 // The difference between the rates in basis points, which is never negative.
+	ChiSquare float64
+}
+
 // Drift says how far a later column's spread over the bands is from that of the fitted one.
 type Drift struct {
 	// Index is the population stability index. By a common rule of thumb, under 0.1 is stable and
@@ -114,7 +121,8 @@ var (
 		"try raising MaxRows, MaxBands or FineGroups, or lowering MinEvents, MinGap or MinChiSquare")
 	ErrInvalidCuts   = errors.New("riskbands: the cut points must be strictly ascending numbers")
 	ErrInvalidCounts = errors.New("riskbands: the banding needs a count for each band, " +
-		"with none negative and a total from 1 to math.MaxInt64")
+		"with none negative; drift needs a total from 1 to math.MaxInt64, " +
+		"and evidence needs rows in each ordinary band, and no more events than rows in any band")
 	ErrNoLaterRows = errors.New("riskbands: the later column is empty")
 )
 
