@@ -12,19 +12,19 @@ go run ./cmd/signups
 ```
 That small job bands made-up sign-ups by how long they waited:
 ```text
-  band                  wait  sign-ups  abandoned  next month
-     0               unknown      3000      15.0%        2962
-     1            up to 31 s     37192       5.7%       23664
-     2   over 31, up to 57 s     28195      10.9%       27159
-     3   over 57, up to 83 s     14245      18.4%       17132
-     4  over 83, up to 138 s     11604      30.2%       17153
-     5            over 138 s      5764      47.5%       11930
+  band                  wait  sign-ups  abandoned  gap (bp)  chi-square  next month
+     0               unknown      3000      15.0%         -           -        2962
+     1            up to 31 s     37192       5.7%         -           -       23664
+     2   over 31, up to 57 s     28195      10.9%       518       589.4       27159
+     3   over 57, up to 83 s     14245      18.4%       754       463.2       17132
+     4  over 83, up to 138 s     11604      30.2%      1178       491.0       17153
+     5            over 138 s      5764      47.5%      1728       499.4       11930
 
 Trend: rising
 Drift: 0.133
 The column now begins [2 1 5 1 1 1 1 1]
 ```
-In the same folder, `go test ./...` runs the Go tests.
+The gap, in basis points, and the chi-square compare a band with the one before it. In the same folder, `go test ./...` runs the Go tests.
 
 ## Use it from Go
 Build it as above, and point your module at hosts/go:

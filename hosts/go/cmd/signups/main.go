@@ -29,8 +29,13 @@ func run(out io.Writer, rows int) error {
 	waits, abandoned := makeUpMonth(random, rows, 40)
 	laterWaits, _ := makeUpMonth(random, rows, 55)
 
-	// Each band has to hold at least 5% of the sign-ups.
-	banding, err := riskbands.FitAndRecode(waits, abandoned, riskbands.Limits{MinRows: max(1, rows/20)})
+	// Each band has to hold at least 5% of the sign-ups, and differ from its neighbors by more than noise.
+	limits := riskbands.Limits{MinRows: max(1, rows/20), MinChiSquare: 9}
+	banding, err := riskbands.FitAndRecode(waits, abandoned, limits)
+	if err != nil {
+		return err
+	}
+	evidence, err := riskbands.MeasureEvidence(banding)
 	if err != nil {
 		return err
 	}
@@ -40,14 +45,21 @@ func run(out io.Writer, rows int) error {
 	}
 
 	table := tabwriter.NewWriter(out, 0, 0, 2, ' ', tabwriter.AlignRight)
-	fmt.Fprintln(table, "band\twait\tsign-ups\tabandoned\tnext month\t")
+	fmt.Fprintln(table, "band\twait\tsign-ups\tabandoned\tgap (bp)\tchi-square\tnext month\t")
 	for number, band := range banding.Bands {
 		rate := "-"
 		if band.Rows > 0 {
 			rate = fmt.Sprintf("%.1f%%", 100*band.Rate())
 		}
-		fmt.Fprintf(table, "%d\t%s\t%d\t%s\t%d\t\n",
-			number, label(number, banding.Cuts), band.Rows, rate, drift.Bands[number].Rows)
+
+		// A cut's figures go beside the band above it.
+		gap, chiSquare := "-", "-"
+		if number >= 2 {
+			cut := evidence[number-2]
+			gap, chiSquare = fmt.Sprintf("%.0f", cut.Gap), fmt.Sprintf("%.1f", cut.ChiSquare)
+		}
+		fmt.Fprintf(table, "%d\t%s\t%d\t%s\t%s\t%s\t%d\t\n",
+			number, label(number, banding.Cuts), band.Rows, rate, gap, chiSquare, drift.Bands[number].Rows)
 	}
 	if err := table.Flush(); err != nil {
 		return err
