@@ -6,7 +6,7 @@ import ./cuts { are_ascending, band_number }
 import ./errors { total_error }
 import ./limits { Limits, Trend }
 import ./plan { Plan, Span, error_of, is_allowed, is_best }
-import ./tally { Tally, event_count, row_count }
+import ./tally { Tally, event_count, present_events, row_count }
 
 pub data Banding {
   // The highest value of each ordinary band but the last.

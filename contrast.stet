@@ -3,7 +3,10 @@
 // The specs are for bands of n1 and n2 rows, with e1 and e2 events. They multiply out the
 // fractions.
 
+part proofs/contrast
+
 import big
+import ./errors { exact_one, rate }
 import ./tally { Tally }
 
 // This many basis points make a rate of 1.
@@ -52,12 +55,17 @@ pub fn have_chi_square(a: Tally, b: Tally, least: Int) -> Bool {
 
   claim result == chi_square_reaches(a.rows, a.events, b.rows, b.events, least)
 
-  if least <= 0 { return true }
+  if least <= 0 {
+    proof any_bands_reach_zero(a, b, least)
+    return true
+  }
+
   if a.rows > most_quick_rows or b.rows > most_quick_rows {
     (top, bottom) = chi_square_fraction(a.rows, a.events, b.rows, b.events)
     return top.compare(bottom.mul_int(least)) >= 0
   }
 
+  proof products_are_small(a, b)
   apart = difference(a, b)
   (rows, events) = (a.rows + b.rows, a.events + b.events)
   sizes = i128(a.rows) * b.rows

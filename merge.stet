@@ -12,11 +12,12 @@
 
 part proofs/merge
 
+import ./contrast { any_bands_reach_zero }
 import ./errors { joining_keeps_error, squared_error }
 import ./limits { Limits, Trend }
 import ./plan {
-  Plan, Span, can_be_one_band, error_of, is_allowed, is_best, is_better, is_merging, last_level,
-  level, levels_follow_trend, rows_in,
+  Plan, Span, can_be_one_band, error_of, has_room_of, last_band, room_is_enough, is_allowed,
+  is_best, is_better, is_merging, last_level, level, levels_follow_trend, rows_in,
 }
 import ./tally { Tally, event_count, row_count }
 
@@ -102,7 +103,8 @@ fn Round.next_frontier(self, end: Size, groups: [Tally], limits: Limits) -> List
   proved require @is_sound(groups, limits) and row_count(groups) <= Size.largest()
   proved require @misses_nothing(groups, limits)
 
-  claim is_in_order(result) and matches_all(result, groups, end, limits, @trend, @band_count + 1, 0)
+  claim is_in_order(result, limits)
+    and matches_all(result, groups, end, limits, @trend, @band_count + 1, 0)
 
   claim every plan in result {
     plan.covers(groups, end, limits) and plan.trend == @trend and plan.spans.size == @band_count + 1
@@ -140,7 +142,7 @@ fn Round.next_frontier(self, end: Size, groups: [Tally], limits: Limits) -> List
     usable = last_usable(earlier, tally, limits)
     spec before = candidates
     if usable is some(at) { candidates.push(earlier[at].followed_by(span)) }
-    proof one_more_start(before, candidates, self, (usable else -1) + 1, groups, span, limits)
+    proof one_more_start(before, candidates, self, usable, groups, span, limits)
   }
 
   spec all = candidates
@@ -151,13 +153,19 @@ fn Round.next_frontier(self, end: Size, groups: [Tally], limits: Limits) -> List
 
 // Finds the last plan that can add the band, which is the one with the least error.
 fn last_usable(frontier: [Plan], band: Tally, limits: Limits) -> Int? {
-  proved require band.rows > 0
+  proved require band.rows > 0 and is_in_order(frontier, limits)
+  proved require every plan in frontier {
+    plan.trend == frontier[0].trend and plan.spans.size == frontier[0].spans.size
+  }
+
+  claim is_last_usable(result, frontier, band, limits)
 
   if not limits.only_compares_rates() {
     return frontier.find_last_where(plan => plan.can_add(band, limits))
   }
 
   // The plans that can add it come first.
+  proof usable_plans_come_first(frontier, band, limits)
   usable = frontier.partition_point(plan => plan.can_add(band, limits))
   if usable > 0 { usable - 1 } else { none }
 }
@@ -168,7 +176,7 @@ fn Round.gains_on(self, earlier: Round, groups: [Tally], limits: Limits) -> Bool
   proved require @is_sound(groups, limits) and earlier.is_sound(groups, limits)
   proved require @trend == earlier.trend and @band_count > earlier.band_count
 
-  claim result or earlier.matches(self)
+  claim result or earlier.matches(self, limits)
 
   if not limits.only_compares_rates() { return @frontiers.any(frontier => not frontier.is_empty()) }
 
@@ -193,9 +201,9 @@ fn frontier_of(take plans: List<Plan>, limits: Limits) -> List<Plan> {
 
   claim every plan in result { (old plans).has(plan) }
   claim result.is_empty() == (old plans).is_empty()
-  claim is_in_order(result)
+  claim is_in_order(result, limits)
   claim every plan in old plans {
-    has_match(result, error_of(plan.spans), last_level(plan.spans, plan.trend))
+    has_match(result, error_of(plan.spans), last_band(plan.spans), limits)
   }
 
   plans.sort_with((a, b) => not b.allows_next(a.last_tally()))
@@ -206,26 +214,64 @@ fn frontier_of(take plans: List<Plan>, limits: Limits) -> List<Plan> {
     }
   }
 
-  if not limits.only_compares_rates() {
-    // The sort is stable, so a tie goes to the same plan as it does below.
-    plans.sort_with((a, b) => a.beats(b))
-    plans.reverse()
-    return plans
-  }
+  if not limits.only_compares_rates() { return worst_first(plans) }
 
   var frontier = List<Plan>()
   for at, plan in take plans {
     // The next round's binary search relies on this order.
-    invariant is_in_order(frontier)
+    invariant is_in_order(frontier, limits)
     invariant every kept in frontier { sorted[..at].has(kept) }
 
     // A plan is only dropped for one that has as low an error, and leaves as much room.
     invariant every seen in sorted[..at] {
-      has_match(frontier, error_of(seen.spans), last_level(seen.spans, seen.trend))
+      has_match(frontier, error_of(seen.spans), last_band(seen.spans), limits)
     }
 
     if plan.beats(frontier.last()) { frontier.push(plan) }
   }
 
   frontier
+}
+
+// Sorts by falling error. Of plans that tie, the earliest comes last, so the same one is used as
+// when a frontier is thinned. It's a merge sort of our own, since `sort_with` isn't proved to sort
+// by a comparison that allocates, as `beats` may.
+fn worst_first(take plans: List<Plan>) -> List<Plan> {
+  claim every plan in result { (old plans).has(plan) }
+  claim every plan in old plans { result.has(plan) }
+  claim errors_fall(result)
+
+  if plans.size < 2 { return plans }
+
+  var later = worst_first(plans.split_off(plans.size / 2))
+  var earlier = worst_first(plans)
+  var merged = List<Plan>()
+  while not (earlier.is_empty() and later.is_empty()) {
+    invariant errors_fall(earlier) and errors_fall(later)
+    invariant every j in 0..merged.size {
+      every i in 0..j { error_of(merged[i].spans) <= error_of(merged[j].spans) }
+    }
+
+    invariant every done in merged {
+      every plan in earlier { error_of(done.spans) <= error_of(plan.spans) }
+    }
+
+    invariant every done in merged {
+      every plan in later { error_of(done.spans) <= error_of(plan.spans) }
+    }
+
+    invariant every plan in earlier { (old plans).has(plan) }
+    invariant every plan in later { (old plans).has(plan) }
+    invariant every plan in merged { (old plans).has(plan) }
+    invariant every plan in old plans { merged.has(plan) or earlier.has(plan) or later.has(plan) }
+
+    if later.last() is some(plan) and plan.beats(earlier.last()) {
+      merged.push(later.remove(later.size - 1))
+    } else {
+      merged.push(earlier.remove(earlier.size - 1))
+    }
+  }
+
+  merged.reverse()
+  merged
 }

@@ -1,5 +1,6 @@
 // A plan merges the first fine groups, or all of them, into bands.
 
+import ./contrast { any_bands_reach_zero, gap_is_between_rates }
 import ./errors { Estimate, compare_errors, joining_keeps_error, rate, squared_error, total_error }
 import ./limits { Limits, Trend }
 import ./tally { Tally, event_count, row_count }
@@ -67,8 +68,37 @@ pub spec fn level(band: Tally, trend: Trend) -> Int {
   if trend == :rising { rate(band) } else { -rate(band) }
 }
 
-pub spec fn last_level(spans: [Span], trend: Trend) -> Int {
-  if spans.is_empty() { 0 } else { level(spans[spans.size - 1].tally, trend) }
+pub spec fn last_level(spans: [Span], trend: Trend) -> Int { level(last_band(spans), trend) }
+
+pub spec fn last_band(spans: [Span]) -> Tally {
+  if spans.is_empty() { Tally {} } else { spans[spans.size - 1].tally }
+}
+
+pub spec fn Plan.may_add(self, band: Tally, limits: Limits) -> Bool {
+  @spans.is_empty() or may_follow(last_band(@spans), band, limits, @trend)
+}
+
+// Says that `band` leaves at least the room that `other` does.
+pub spec fn has_room_of(band: Tally, other: Tally, limits: Limits, trend: Trend) -> Bool {
+  if limits.only_compares_rates() {
+    level(band, trend) <= level(other, trend)
+  } else {
+    band == other
+  }
+}
+
+pub proof fn room_is_enough(band: Tally, other: Tally, next: Tally, limits: Limits, trend: Trend) {
+  require band.rows > 0, other.rows > 0, next.rows > 0, has_room_of(band, other, limits, trend)
+
+  claim if may_follow(other, next, limits, trend) { may_follow(band, next, limits, trend) }
+
+  if limits.only_compares_rates() {
+    levels_follow_trend(band, next, trend)
+    levels_follow_trend(other, next, trend)
+    gap_is_between_rates(band, next, limits.min_gap)
+    gap_is_between_rates(other, next, limits.min_gap)
+    any_bands_reach_zero(band, next, limits.min_chi_square)
+  }
 }
 
 pub spec fn Plan.has_room_for(self, band: Tally) -> Bool {
@@ -97,7 +127,7 @@ pub fn Plan.allows_next(self, band: Tally) -> Bool {
 pub fn Plan.can_add(self, band: Tally, limits: Limits) -> Bool {
   proved require band.rows > 0
 
-  claim result == (@spans.is_empty() or may_follow(@last_tally(), band, limits, @trend))
+  claim result == @may_add(band, limits)
 
   @allows_next(band) and (@spans.is_empty() or limits.allows_neighbors(@last_tally(), band))
 }

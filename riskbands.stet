@@ -90,6 +90,14 @@ export fn fit(column: [F64], outcomes: [Bool], limits: Limits) -> Banding fails 
   claim if succeeds { row_count(result.bands) == column.size }
   claim if succeeds { (result.trend is none) == result.is_flat() }
   claim if succeeds { result.has_no_needless_split(limits) }
+
+  // A team that asked for any difference is never shown a cut that makes none.
+  claim if succeeds and (limits.min_gap > 0 or limits.min_chi_square > 0) {
+    every number in 2..result.bands.size {
+      not result.bands[number - 1].has_same_rate(result.bands[number])
+    }
+  }
+
   claim if succeeds {
     every cut in result.cuts { column.has(cut) }
   }

@@ -84,10 +84,12 @@ pub proof fn ordinary_rows_are_present(
   cuts: [F64],
 ) {
   require groups.size == cuts.size + 2, are_ascending(cuts), row_count(groups) == column.size
-  require groups[0].counts(column, outcomes, cuts, 0, 1)
+  require every number, group in groups { group.counts(column, outcomes, cuts, number, number + 1) }
 
   claim row_count(groups[1..]) == column.count(value => not value.is_nan())
+  claim event_count(groups[1..]) == present_events(column, outcomes)
 
+  groups_add_up(groups, column, outcomes, cuts, 1, groups.size)
   prove groups[0].rows == column.count(value => value.is_nan())
 }
 

@@ -2,21 +2,62 @@
 
 part of merge
 
-// Says that one of the plans has no more than this error, and a last band at no more than this
-// level.
-spec fn has_match(plans: [Plan], error: Int, level: Int) -> Bool {
+// Says that one of the plans has no more than this error, and leaves the room that this last band
+// does.
+spec fn has_match(plans: [Plan], error: Int, last: Tally, limits: Limits) -> Bool {
   any plan in plans {
-    error_of(plan.spans) <= error and last_level(plan.spans, plan.trend) <= level
+    error_of(plan.spans) <= error and has_room_of(last_band(plan.spans), last, limits, plan.trend)
   }
 }
 
-// Says that the levels rise and the errors fall along the frontier.
-spec fn is_in_order(frontier: [Plan]) -> Bool {
-  every j in 0..frontier.size {
+spec fn errors_fall(plans: [Plan]) -> Bool {
+  every j in 0..plans.size {
+    every i in 0..j { error_of(plans[i].spans) >= error_of(plans[j].spans) }
+  }
+}
+
+// Says that the errors fall along the frontier, and the levels rise if only rates are compared.
+spec fn is_in_order(frontier: [Plan], limits: Limits) -> Bool {
+  errors_fall(frontier)
+    and if limits.only_compares_rates() {
+      every j in 0..frontier.size {
+        every i in 0..j {
+          last_level(frontier[i].spans, frontier[i].trend)
+            <= last_level(frontier[j].spans, frontier[j].trend)
+        }
+      }
+    }
+}
+
+// Says that `usable` is the position of the last plan that may add the band, if any may.
+spec fn is_last_usable(usable: Int?, frontier: [Plan], band: Tally, limits: Limits) -> Bool {
+  (if usable is some(at) {
+    0 <= at < frontier.size and frontier[at].may_add(band, limits)
+  })
+    and every at, plan in frontier {
+      if plan.may_add(band, limits) { at <= (usable else -1) }
+    }
+}
+
+proof fn usable_plans_come_first(frontier: [Plan], band: Tally, limits: Limits) {
+  require band.rows > 0, is_in_order(frontier, limits), limits.only_compares_rates()
+  require every plan in frontier {
+    plan.trend == frontier[0].trend and plan.spans.size == frontier[0].spans.size
+  }
+
+  claim every j in 0..frontier.size {
     every i in 0..j {
-      last_level(frontier[i].spans, frontier[i].trend)
-          <= last_level(frontier[j].spans, frontier[j].trend)
-        and error_of(frontier[i].spans) >= error_of(frontier[j].spans)
+      if frontier[j].may_add(band, limits) { frontier[i].may_add(band, limits) }
+    }
+  } by {
+    if not frontier[i].spans.is_empty() {
+      room_is_enough(
+        last_band(frontier[i].spans),
+        last_band(frontier[j].spans),
+        band,
+        limits,
+        frontier[i].trend,
+      )
     }
   }
 }
@@ -38,7 +79,7 @@ spec fn matches_all(
     if is_merging(rival, groups, end, limits, trend)
         and rival.size == band_count
         and last_start(rival) >= first {
-      has_match(plans, error_of(rival), last_level(rival, trend))
+      has_match(plans, error_of(rival), last_band(rival), limits)
     }
   }
 }
@@ -49,7 +90,8 @@ spec fn last_start(spans: [Span]) -> Int {
 
 spec fn Round.misses_nothing(self, groups: [Tally], limits: Limits) -> Bool {
   every end, frontier in @frontiers {
-    is_in_order(frontier) and matches_all(frontier, groups, end, limits, @trend, @band_count, 0)
+    is_in_order(frontier, limits)
+      and matches_all(frontier, groups, end, limits, @trend, @band_count, 0)
   }
 }
 
@@ -102,7 +144,7 @@ proof fn refused_band_is_no_loss(
 // be followed by `span` too, and the last usable plan has no more error than it has.
 proof fn last_usable_is_enough(
   earlier: [Plan],
-  usable: Int,
+  usable: Int?,
   rival: [Span],
   groups: [Tally],
   span: Span,
@@ -111,29 +153,37 @@ proof fn last_usable_is_enough(
 ) {
   require 1 <= rival.size <= Size.max_items(), span.adds_up(groups), limits.min_rows >= 1
   require is_merging(rival, groups, span.end, limits, trend), last_start(rival) == span.start
-  require is_in_order(earlier),
+  require is_in_order(earlier, limits),
     matches_all(earlier, groups, span.start, limits, trend, rival.size - 1, 0)
   require every plan in earlier { plan.trend == trend and plan.spans.size == rival.size - 1 }
-  require 0 <= usable <= earlier.size,
-    usable == earlier.size or not earlier[usable].has_room_for(span.tally)
+  require is_last_usable(usable, earlier, span.tally, limits)
 
-  claim usable > 0
-    and error_of(earlier[usable - 1].spans) + squared_error(span.tally) <= error_of(rival)
-  claim last_level(rival, trend) == level(span.tally, trend)
+  claim usable is some(at)
+    and error_of(earlier[at].spans) + squared_error(span.tally) <= error_of(rival)
+  claim last_band(rival) == span.tally
 
   start = rival[..rival.size - 1]
   prove rival[rival.size - 1].tally == span.tally
   prove error_of(rival) == error_of(start) + squared_error(span.tally)
+  prove is_merging(start, groups, span.start, limits, trend)
+  prove has_match(earlier, error_of(start), last_band(start), limits)
+  found = earlier.find_where(plan => {
+    error_of(plan.spans) <= error_of(start)
+      and has_room_of(last_band(plan.spans), last_band(start), limits, plan.trend)
+  }) else return
+
   if rival.size > 1 {
-    levels_follow_trend(rival[rival.size - 2].tally, span.tally, trend)
+    room_is_enough(last_band(earlier[found].spans), last_band(start), span.tally, limits, trend)
   }
+
+  prove earlier[found].may_add(span.tally, limits)
 }
 
 proof fn one_more_start(
   before: [Plan],
   after: [Plan],
   round: Round,
-  usable: Int,
+  usable: Int?,
   groups: [Tally],
   span: Span,
   limits: Limits,
@@ -144,16 +194,12 @@ proof fn one_more_start(
   spec earlier = round.frontiers[span.start]
   spec band_count = round.band_count + 1
 
-  require 0 <= usable <= earlier.size,
-    usable == earlier.size or not earlier[usable].has_room_for(span.tally)
+  require is_last_usable(usable, earlier, span.tally, limits)
   require matches_all(before, groups, span.end, limits, round.trend, band_count, span.start + 1)
   require before.is_prefix_of(after)
-  require usable == 0
-    or has_match(
-      after,
-      error_of(earlier[usable - 1].spans) + squared_error(span.tally),
-      level(span.tally, round.trend),
-    )
+  require if usable is some(at) {
+    has_match(after, error_of(earlier[at].spans) + squared_error(span.tally), span.tally, limits)
+  }
 
   claim matches_all(after, groups, span.end, limits, round.trend, band_count, span.start)
 
@@ -161,7 +207,7 @@ proof fn one_more_start(
     if is_merging(rival, groups, span.end, limits, round.trend)
         and rival.size == band_count
         and last_start(rival) >= span.start {
-      has_match(after, error_of(rival), last_level(rival, round.trend))
+      has_match(after, error_of(rival), last_band(rival), limits)
     }
   } by {
     if last_start(rival) == span.start {
@@ -181,8 +227,10 @@ proof fn thinning_is_no_loss(
   band_count: Int,
 ) {
   require matches_all(candidates, groups, end, limits, trend, band_count, 0)
+  require every plan in candidates { plan.trend == trend }
+    and every plan in frontier { plan.trend == trend }
   require every plan in candidates {
-    has_match(frontier, error_of(plan.spans), last_level(plan.spans, plan.trend))
+    has_match(frontier, error_of(plan.spans), last_band(plan.spans), limits)
   }
 
   claim matches_all(frontier, groups, end, limits, trend, band_count, 0)
@@ -205,10 +253,10 @@ proof fn last_plan_is_best(round: Round, groups: [Tally], limits: Limits) {
 }
 
 // Says that each plan of the other round has a match in this one, at the same end.
-spec fn Round.matches(self, other: Round) -> Bool {
+spec fn Round.matches(self, other: Round, limits: Limits) -> Bool {
   @frontiers.size == other.frontiers.size and every end, frontier in other.frontiers {
     every plan in frontier {
-      has_match(@frontiers[end], error_of(plan.spans), last_level(plan.spans, plan.trend))
+      has_match(@frontiers[end], error_of(plan.spans), last_band(plan.spans), limits)
     }
   }
 }
@@ -225,11 +273,13 @@ proof fn longer_merging_is_matched(
 ) {
   require round.is_sound(groups, limits), round.misses_nothing(groups, limits)
   require next.is_sound(groups, limits), next.misses_nothing(groups, limits)
-  require next.trend == round.trend, next.band_count == round.band_count + 1, round.matches(next)
+  require next.trend == round.trend,
+    next.band_count == round.band_count + 1,
+    round.matches(next, limits)
   require is_merging(rival, groups, end, limits, round.trend), limits.min_rows >= 1
   require round.band_count <= rival.size <= Size.max_items()
 
-  claim has_match(round.frontiers[end], error_of(rival), last_level(rival, round.trend))
+  claim has_match(round.frontiers[end], error_of(rival), last_band(rival), limits)
 
   trend = round.trend
   if rival.size == round.band_count { return }
@@ -240,18 +290,18 @@ proof fn longer_merging_is_matched(
   earlier = round.frontiers[last.start]
   at = earlier.find_where(plan => {
     error_of(plan.spans) <= error_of(start)
-      and last_level(plan.spans, plan.trend) <= last_level(start, trend)
+      and has_room_of(last_band(plan.spans), last_band(start), limits, plan.trend)
   }) else return
 
   plan = earlier[at]
   shorter = plan.spans + [last]
   if not plan.spans.is_empty() {
-    levels_follow_trend(rival[rival.size - 2].tally, last.tally, trend)
+    room_is_enough(last_band(plan.spans), last_band(start), last.tally, limits, trend)
   }
 
   prove is_merging(shorter, groups, end, limits, trend)
   prove error_of(shorter) <= error_of(rival)
-  prove has_match(next.frontiers[end], error_of(shorter), last_level(shorter, trend))
+  prove has_match(next.frontiers[end], error_of(shorter), last_band(shorter), limits)
 }
 
 proof fn more_bands_are_no_better(
@@ -263,7 +313,9 @@ proof fn more_bands_are_no_better(
 ) {
   require round.is_sound(groups, limits), round.misses_nothing(groups, limits)
   require next.is_sound(groups, limits), next.misses_nothing(groups, limits)
-  require next.trend == round.trend, next.band_count == round.band_count + 1, round.matches(next)
+  require next.trend == round.trend,
+    next.band_count == round.band_count + 1,
+    round.matches(next, limits)
   require is_unbeaten(best, groups, limits, round.trend, round.band_count), limits.min_rows >= 1
 
   claim is_unbeaten(best, groups, limits, round.trend, limits.max_bands)
@@ -312,12 +364,22 @@ pub proof fn best_has_no_needless_split(plan: Plan, at: Int, groups: [Tally], li
   joining_keeps_error(lower.tally, upper.tally, tally)
   prove is_better(rival, spans)
   prove joined.adds_up(groups)
+
+  // Neighbors with the same rate show that no limit asks for a difference.
+  prove limits.are_met_between(lower.tally, upper.tally)
+  prove limits.min_gap <= 0 and limits.min_chi_square <= 0
   if at > 1 {
+    any_bands_reach_zero(spans[at - 2].tally, tally, limits.min_gap)
+    any_bands_reach_zero(spans[at - 2].tally, tally, limits.min_chi_square)
+    prove limits.are_met_between(spans[at - 2].tally, tally)
     levels_follow_trend(spans[at - 2].tally, lower.tally, plan.trend)
     levels_follow_trend(spans[at - 2].tally, tally, plan.trend)
   }
 
   if at + 1 < spans.size {
+    any_bands_reach_zero(tally, spans[at + 1].tally, limits.min_gap)
+    any_bands_reach_zero(tally, spans[at + 1].tally, limits.min_chi_square)
+    prove limits.are_met_between(tally, spans[at + 1].tally)
     levels_follow_trend(upper.tally, spans[at + 1].tally, plan.trend)
     levels_follow_trend(tally, spans[at + 1].tally, plan.trend)
   }
