@@ -262,7 +262,6 @@ fn worst_first(take plans: List<Plan>) -> List<Plan> {
 
     invariant every plan in earlier { (old plans).has(plan) }
     invariant every plan in later { (old plans).has(plan) }
-    invariant every plan in merged { (old plans).has(plan) }
     invariant every plan in old plans { merged.has(plan) or earlier.has(plan) or later.has(plan) }
 
     if later.last() is some(plan) and plan.beats(earlier.last()) {

@@ -94,7 +94,6 @@ pub proof fn room_is_enough(band: Tally, other: Tally, next: Tally, limits: Limi
 
   if limits.only_compares_rates() {
     levels_follow_trend(band, next, trend)
-    levels_follow_trend(other, next, trend)
     gap_is_between_rates(band, next, limits.min_gap)
     gap_is_between_rates(other, next, limits.min_gap)
     any_bands_reach_zero(band, next, limits.min_chi_square)

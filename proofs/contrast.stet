@@ -16,8 +16,6 @@ proof fn products_are_small(a: Tally, b: Tally) {
   product_is_at_most(b.events, a.rows, 1 << 31, 1 << 31)
   product_is_at_most(apart, apart, 1 << 62, 1 << 62)
   product_is_at_most(a.rows, b.rows, 1 << 31, 1 << 31)
-  product_is_at_most(events, a.rows + b.rows - events, 1 << 32, 1 << 32)
-  product_is_at_most(a.rows * b.rows, outcomes, 1 << 62, 1 << 64)
 }
 
 proof fn product_is_at_most(a: Int, b: Int, most_a: Int, most_b: Int) {
@@ -36,8 +34,6 @@ pub proof fn any_bands_reach_zero(a: Tally, b: Tally, least: Int) {
   (rows, events) = (a.rows + b.rows, a.events + b.events)
   mul_nonnegative(rows, apart * apart)
   mul_nonnegative(a.rows * b.rows, events)
-  mul_nonnegative(a.rows * b.rows * events, rows - events)
-  mul_nonnegative(-least, a.rows * b.rows * events * (rows - events))
 }
 
 // So a gap depends on the two rates alone.
@@ -49,7 +45,6 @@ pub proof fn gap_is_between_rates(a: Tally, b: Tally, least: Int) {
 
   sizes = a.rows * b.rows
   apart = a.events * b.rows - b.events * a.rows
-  prove (rate(a) - rate(b)) * sizes == apart * exact_one()
   signs_agree(
     10_000 * (rate(a) - rate(b)) - least * exact_one(),
     sizes,

@@ -165,7 +165,6 @@ proof fn last_usable_is_enough(
   start = rival[..rival.size - 1]
   prove rival[rival.size - 1].tally == span.tally
   prove error_of(rival) == error_of(start) + squared_error(span.tally)
-  prove is_merging(start, groups, span.start, limits, trend)
   prove has_match(earlier, error_of(start), last_band(start), limits)
   found = earlier.find_where(plan => {
     error_of(plan.spans) <= error_of(start)
@@ -248,8 +247,6 @@ proof fn last_plan_is_best(round: Round, groups: [Tally], limits: Limits) {
       frontier.size > 0 and error_of(frontier[frontier.size - 1].spans) <= error_of(rival)
     }
   }
-
-  unfold matches_all(frontier, groups, groups.size, limits, round.trend, round.band_count, 0)
 }
 
 // Says that each plan of the other round has a match in this one, at the same end.
