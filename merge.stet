@@ -16,14 +16,14 @@ import ./contrast { any_bands_reach_zero }
 import ./errors { joining_keeps_error, squared_error }
 import ./limits { Limits, Trend }
 import ./plan {
-  Plan, Span, can_be_one_band, error_of, has_room_of, last_band, room_is_enough, is_allowed,
-  is_best, is_better, is_merging, last_level, level, levels_follow_trend, rows_in,
+  Plan, Span, can_be_one_band, error_of, has_room_of, is_allowed, is_best, is_better, is_merging,
+  last_band, last_level, level, levels_follow_trend, room_is_enough, rows_in,
 }
 import ./tally { Tally, event_count, row_count }
 
 // `frontiers[end]` has the plans that merge `groups[..end]` into `band_count` bands. Along a
-// frontier, the errors fall. If the limits only compare rates, the last bands' also follow the
-// trend.
+// frontier, the errors fall. If the limits only compare rates, the last bands' rates follow the
+// trend as well.
 type Round { trend: Trend, band_count: Int, frontiers: List<List<Plan>> }
 
 spec fn Round.is_sound(self, groups: [Tally], limits: Limits) -> Bool {

@@ -127,7 +127,7 @@ func TestUnlimitedBandsAreCheapWheneverFewAreFound(t *testing.T) {
 	}
 }
 
-// tent has rates that rise evenly and then fall. It's the slowest shape that we know for a limit on
+// tent has rates that rise evenly and then fall. It's among the slowest shapes for a limit on
 // chi-square, since the search keeps many plans, and many bands can follow none of them.
 func tent(groups, rowsEach int) (column []float64, outcomes []bool) {
 	waits := make([]Band, groups)
