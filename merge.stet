@@ -237,6 +237,8 @@ fn frontier_of(take plans: List<Plan>, limits: Limits) -> List<Plan> {
 // when a frontier is thinned. It's a merge sort of our own, since `sort_with` isn't proved to sort
 // by a comparison that allocates, as `beats` may.
 fn worst_first(take plans: List<Plan>) -> List<Plan> {
+  decreases plans.size
+
   claim every plan in result { (old plans).has(plan) }
   claim every plan in old plans { result.has(plan) }
   claim errors_fall(result)
