@@ -9,7 +9,7 @@ import ./plan { Plan, Span, error_of, is_allowed, is_best }
 import ./tally { Tally, event_count, present_events, row_count }
 
 pub data Banding {
-  // The highest value of each ordinary band but the last.
+  // The highest value of each ordinary band but the last, rounded up if there's a step.
   cuts: List<F64>,
   // Each band is at the index of its number, so the first is for missing values.
   bands: List<Tally>,

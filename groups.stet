@@ -4,6 +4,7 @@
 part proofs/groups
 
 import ./cuts { are_ascending }
+import ./rounding { Step, rounded_values }
 
 // Says that the column has no more than `most` distinct values, apart from missing ones.
 pub spec fn has_few_values(column: [F64], most: Int) -> Bool {
@@ -69,27 +70,39 @@ spec fn are_even_beside_common(cuts: [F64], column: [F64], group_count: Int) -> 
   }
 }
 
+// The column as the groups see it.
+pub spec fn as_grouped(column: [F64], step: Step?) -> [F64] {
+  if step is some(size) { rounded_values(column, size) } else { column }
+}
+
 // Returns the cut points of at most `max_groups` groups, none of which is empty. Each cut point is
-// a value from the column. If there's room, each distinct value has a group of its own.
-pub fn fine_cuts(column: [F64], max_groups: Int) -> List<F64> {
+// a value from the column. If there's room, each distinct value has a group of its own. With a
+// step, all that goes for the rounded values.
+pub fn fine_cuts(column: [F64], max_groups: Int, step: Step? = none) -> List<F64> {
   require max_groups >= 1
+
+  spec grouped = as_grouped(column, step)
 
   claim are_ascending(result) and result.size < max_groups
   claim every cut in result {
-    column.has(cut) and any value in column { cut < value }
+    grouped.has(cut) and any value in grouped { cut < value }
   }
 
-  claim if has_few_values(column, max_groups) { separates_all(result, column) }
-  claim are_even(result, column, max_groups)
-  claim are_even_beside_common(result, column, max_groups)
+  claim if has_few_values(grouped, max_groups) { separates_all(result, grouped) }
+  claim are_even(result, grouped, max_groups)
+  claim are_even_beside_common(result, grouped, max_groups)
 
-  var values = column.filter(value => not value.is_nan())
+  var values = match step {
+    some(size) => rounded_values(column, size)
+    none => column.filter(value => not value.is_nan())
+  }
+
   values.sort()
 
-  prove is_sorted_copy(values, column)
+  prove is_sorted_copy(values, grouped)
   if positions_of_each_value(values, max_groups) is some(positions) {
     cuts = cuts_at(values, positions)
-    proof every_value_is_cut_off(column, values, positions, cuts, max_groups)
+    proof every_value_is_cut_off(grouped, values, positions, cuts, max_groups)
     return cuts
   }
 
@@ -99,12 +112,12 @@ pub fn fine_cuts(column: [F64], max_groups: Int) -> List<F64> {
   prove has_cuts_around(around_common, values, common)
   spec all = values
   values.retain(value => not is_among(common, value))
-  proof groups_are_left(column, all, common, values, max_groups)
+  proof groups_are_left(grouped, all, common, values, max_groups)
   positions = even_positions(values, max_groups - 2 * common.size)
   cuts = union(around_common, cuts_at(values, positions))
   prove has_cuts_around(cuts, all, common)
   prove every cut in cuts { all.has(cut) and cut < all[all.size - 1] }
-  proof every_mixed_group_is_small(column, all, common, values, positions, cuts, max_groups)
+  proof every_mixed_group_is_small(grouped, all, common, values, positions, cuts, max_groups)
   cuts
 }
 

@@ -1,6 +1,7 @@
 // What the caller asks of the ordinary bands. None of it applies to the band for missing values.
 
 import ./contrast { basis_points, chi_square_reaches, gap_reaches, have_chi_square, have_gap }
+import ./rounding { Step }
 import ./tally { Tally }
 
 export const default_max_bands = 5
@@ -31,6 +32,8 @@ pub data Limits {
   min_gap: Int = 0,
   // The least chi-square between neighbors.
   min_chi_square: Int = 0,
+  // Unless this is zero, each cut point is rounded up to a multiple of it.
+  cut_step: Int = 0,
 }
 
 pub fn Limits.are_valid(self) -> Bool {
@@ -41,7 +44,10 @@ pub fn Limits.are_valid(self) -> Bool {
     and @min_events >= 0
     and 0 <= @min_gap <= basis_points
     and @min_chi_square >= 0
+    and (@cut_step == 0 or @step() is not none)
 }
+
+internal fn Limits.step(self) -> Step? { Step.of(@cut_step) }
 
 pub fn Limits.allows_size(self, rows: Int) -> Bool {
   rows >= @min_rows and not (@max_rows is some(most) and rows > most)

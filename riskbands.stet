@@ -51,6 +51,8 @@ spec fn input_problem(column: [F64], outcomes: [Bool], limits: Limits) -> Proble
     return :invalid_limits
   }
 
+  if not (0 <= limits.cut_step <= 1_000_000_000) { return :invalid_limits }
+
   present = column.count(value => not value.is_nan())
   events = present_events(column, outcomes)
   if present < limits.min_rows { return :too_few_rows }
@@ -66,6 +68,7 @@ spec fn has_room_for_one_band(column: [F64], outcomes: [Bool], limits: Limits) -
     and limits.fine_groups >= 1
     and 0 <= limits.min_gap <= 10_000
     and limits.min_chi_square >= 0
+    and 0 <= limits.cut_step <= 1_000_000_000
     and 1 <= limits.min_rows <= present <= (limits.max_rows else present)
     and 0 <= limits.min_events <= present_events(column, outcomes) <= present - limits.min_events
 }
@@ -98,7 +101,7 @@ export fn fit(column: [F64], outcomes: [Bool], limits: Limits) -> Banding fails 
     }
   }
 
-  claim if succeeds {
+  claim if succeeds and limits.cut_step == 0 {
     every cut in result.cuts { column.has(cut) }
   }
 
@@ -112,7 +115,7 @@ export fn fit(column: [F64], outcomes: [Bool], limits: Limits) -> Banding fails 
   // No other way to merge the fine groups is better, and sound input is only refused if there's
   // none.
   claim if input_problem(column, outcomes, limits) is none {
-    fine_points = fine_cuts(column, limits.fine_groups)
+    fine_points = fine_cuts(column, limits.fine_groups, limits.step())
     (fails or is_choice(result, fine_points, column, outcomes, limits)) and every other: Banding {
       if is_choice(other, fine_points, column, outcomes, limits) {
         succeeds and not other.is_better_than(result)
@@ -122,6 +125,7 @@ export fn fit(column: [F64], outcomes: [Bool], limits: Limits) -> Banding fails 
 
   // With few enough values, the same goes for cutting at any of them.
   claim if input_problem(column, outcomes, limits) is none
+      and limits.cut_step == 0
       and has_few_values(column, limits.fine_groups) {
     every other: Banding {
       if is_choice(other, column, column, outcomes, limits) {
@@ -137,7 +141,7 @@ export fn fit(column: [F64], outcomes: [Bool], limits: Limits) -> Banding fails 
   if present.rows < limits.min_rows { fail :too_few_rows }
   if not limits.has_enough_events(present) { fail :too_few_events }
 
-  fine = fine_cuts(column, limits.fine_groups)
+  fine = fine_cuts(column, limits.fine_groups, limits.step())
   groups = tally_by_band(column, outcomes, fine)
   best = best_plan(groups[1..], limits)
   proof {

@@ -166,6 +166,7 @@ func limitsToC(limits Limits) (C.riskbands_Limits, error) {
 		min_events:     C.int64_t(limits.MinEvents),
 		min_gap:        C.int64_t(limits.MinGap),
 		min_chi_square: C.int64_t(limits.MinChiSquare),
+		cut_step:       C.int64_t(limits.CutStep),
 	}, nil
 }
 

@@ -61,6 +61,10 @@ type Limits struct {
 	// good choice. The textbook 4 doesn't mean 95% confidence, since a fit picks the best of many cuts.
 	MinChiSquare int
 
+	// CutStep makes each cut point a whole multiple of it, and at most 10^15 from zero. It's in the
+	// column's own units, and is at most 1,000,000,000. Zero means that cut points aren't rounded.
+	CutStep int
+
 	// MaxMemory is the most bytes that the fit may hold at a time, beside the column and the
 	// outcomes. Zero means 2 GiB plus 32 bytes for each row of the column.
 	MaxMemory int
@@ -84,7 +88,7 @@ func (band Band) Rate() float64 {
 
 // Banding is the result of a fit. It's plain data, which the job may store and use again later.
 type Banding struct {
-	Cuts  Cuts   // The highest value of each ordinary band but the last.
+	Cuts  Cuts   // The highest value of each ordinary band but the last, rounded up if there's a CutStep.
 	Bands []Band // Bands[n] is band number n, so Bands[MissingBand] comes first.
 	Trend Trend
 }
@@ -114,11 +118,12 @@ type BandDrift struct {
 var (
 	ErrLengthsDiffer = errors.New("riskbands: the column and the outcomes differ in length")
 	ErrInvalidLimits = errors.New("riskbands: MinRows must be at least 1 and at most MaxRows, " +
-		"no limit may be negative, MinGap must be at most 10,000, and Trend must be one of the constants")
+		"no limit may be negative, MinGap must be at most 10,000, CutStep must be at most 1,000,000,000, " +
+		"and Trend must be one of the constants")
 	ErrTooFewRows   = errors.New("riskbands: fewer than MinRows values are present")
 	ErrTooFewEvents = errors.New("riskbands: the rows that have a value hold fewer than MinEvents of one outcome")
 	ErrNoBandsFit   = errors.New("riskbands: the fine groups can't be merged into bands within the limits; " +
-		"try raising MaxRows, MaxBands or FineGroups, or lowering MinEvents, MinGap or MinChiSquare")
+		"try raising MaxRows, MaxBands or FineGroups, or lowering MinEvents, MinGap, MinChiSquare or CutStep")
 	ErrInvalidCuts   = errors.New("riskbands: the cut points must be strictly ascending numbers")
 	ErrInvalidCounts = errors.New("riskbands: the banding needs a count for each band, " +
 		"with none negative; drift needs a total from 1 to math.MaxInt64, " +
