@@ -5,6 +5,7 @@ import big
 import random
 import ../groups { fine_cuts }
 import ../riskbands { Banding, Limits, Tally, Trend, fit }
+import ../rounding { Step }
 
 data Row { value: F64, is_event: Bool }
 
@@ -100,13 +101,26 @@ fn is_better(a: Banding, b: Banding) -> Bool {
   (order, a.bands.size, a.trend == :falling) < (0, b.bands.size, b.trend == :falling)
 }
 
-// Returns the values at which a band may end.
+// Returns where a band ends if this is its highest value, or none if no band may end there.
+fn cut_after(value: F64, step: Int) -> F64? {
+  if step == 0 { return value }
+  if value.abs() > 2e15 { return none }
+
+  var cut = (value / F64(step)).floor() * F64(step) - F64(step)
+  while cut < value { cut += F64(step) }
+  if cut.abs() <= 1e15 { cut } else { none }
+}
+
+// Returns the points at which a band may end.
 fn possible_cuts(rows: [Row], limits: Limits) -> List<F64> {
   column = rows.map(row => row.value)
-  var values = column.filter(value => not value.is_nan()).sorted()
-  values.dedup()
-  if values.size > limits.fine_groups { return fine_cuts(column, limits.fine_groups) }
-  copy values[..values.size - 1]
+  var cuts = column
+    .filter_map(value => cut_after(value, limits.cut_step))
+    .filter(cut => column.any(value => value > cut))
+    .sorted()
+  cuts.dedup()
+  if cuts.size < limits.fine_groups { return cuts }
+  fine_cuts(column, limits.fine_groups, Step.of(limits.cut_step))
 }
 
 fn expect_the_best(rows: [Row], limits: Limits) {
@@ -240,4 +254,51 @@ test "limits on noise that the answer already meets don't change it" (seed: u64)
     found = fit_rows(rows, plain)
     if within(strict, found) is not none { expect fit_rows(rows, strict) == found }
   }
+}
+
+test "the fit is the best among round cut points, even with values far out" (
+  seed: u64,
+  trend: Trend?,
+) {
+  var rng = random.new(seed)
+  step = [1, 7, 15, 999_999_937, 1_000_000_000][rng.below(5)]
+  centers = [0.0, 0.0, 0.0, 0.0, 0.0, -1e15, 1e15, -F64.infinity(), F64.infinity(), F64.nan()]
+  var rows = [Row { value: 1.0, is_event: true }] + List<Row>()
+  for _ in 0..rng.below(9) {
+    value = centers[rng.below(centers.size)] + F64(step * (rng.below(25) - 12)) / 4.0
+    size = 1 + rng.below(30)
+    events = rng.below(size + 1)
+    rows += List.filled_by(size, row => Row { value, is_event: row < events })
+  }
+
+  rng.shuffle(edit rows)
+  limits = Limits {
+    min_rows: 1 + rng.below(1 + rows.count(row => not row.value.is_nan()) / 4),
+    max_bands: 1 + rng.below(6),
+    fine_groups: 2 + rng.below(8),
+    trend,
+    cut_step: step,
+  }
+
+  expect_the_best(rows, limits)
+  expect_the_best(rows, Limits { ..limits, max_rows: limits.min_rows + rng.below(rows.size) })
+  expect_the_best(rows, Limits {
+    ..limits,
+    min_events: rng.below(4),
+    min_gap: rng.below(2_000),
+    min_chi_square: rng.below(5),
+  })
+}
+
+test "a step gives the bands of the rounded column, however many values it has" (seed: u64) {
+  var rng = random.new(seed)
+  step = 1 + rng.below(20)
+  rows = List.filled_by(1 + rng.below(600), _ => {
+    value = 400.0 * rng.float().powi(4) - 20.0
+    Row { value, is_event: 400.0 * rng.float() < value + 60.0 }
+  })
+
+  rounded = rows.map(row => Row { ..row, value: cut_after(row.value, step) else panic("in range") })
+  plain = Limits { min_rows: 1 + rows.size / 50, fine_groups: 1 + rng.below(30) }
+  expect fit_rows(rows, Limits { ..plain, cut_step: step }) == fit_rows(rounded, plain)
 }

@@ -37,3 +37,10 @@ test "nor does a common value when there are few fine groups" {
   expect found.cuts == [20.0]
   expect found.bands == tallies([(0, 0), (950, 0), (50, 50)])
 }
+
+test "nor do many short waits that all round to the same cut point" {
+  waits = List.filled_by(99_550, at => F64(at) / 100_000.0) + tail()
+  found = fit(waits, waits.map(wait => wait > 200.0), Limits { min_rows: 100, cut_step: 10 })
+  expect found.cuts == [200.0]
+  expect found.bands == tallies([(0, 0), (99_800, 0), (200, 200)])
+}

@@ -63,6 +63,23 @@ func TestTenMillionRows(t *testing.T) {
 	expectEqual(t, drift.Index, 0)
 }
 
+func TestTenMillionRowsWithAStepTakeNoMoreMemory(t *testing.T) {
+	const rows = 10_000_000
+	column, outcomes := staircase(rows)
+	for row := range column {
+		column[row] *= 1_000
+	}
+	before := slices.Clone(column)
+	limits := Limits{MinRows: rows / 20, MaxBands: 4, CutStep: 20, MaxMemory: 24 * rows}
+	banding, err := FitAndRecode(column, outcomes, limits)
+	expectError(t, err, nil)
+	expectEqual(t, banding.Cuts, Cuts{200, 500, 900})
+
+	drift, err := MeasureDrift(before, banding)
+	expectError(t, err, nil)
+	expectEqual(t, drift.Index, 0)
+}
+
 // expectSpareBandsAreCheap fits with no limit on the bands, and with room for just those that were
 // found, or the default if that's more. The two have to agree, and take a similar time.
 func expectSpareBandsAreCheap(t *testing.T, column []float64, outcomes []bool, limits Limits) {

@@ -95,7 +95,7 @@ func TestNoOtherErrorIsTheOneForMemory(t *testing.T) {
 func TestAnyMemoryLimitGivesTheSameAnswerOrChangesNothing(t *testing.T) {
 	isSame := func(a, b float64) bool { return math.Float64bits(a) == math.Float64bits(b) }
 	random := rand.New(rand.NewPCG(7, 8))
-	for turn := range 300 {
+	for turn := range 350 {
 		before, outcomes := staircase(10 + random.IntN([]int{20, 5_000}[random.IntN(2)]))
 		clear(before[:random.IntN(len(before))])
 		limits := Limits{
@@ -108,6 +108,12 @@ func TestAnyMemoryLimitGivesTheSameAnswerOrChangesNothing(t *testing.T) {
 		}
 		if turn >= 200 {
 			limits.MinEvents, limits.MinGap, limits.MinChiSquare = random.IntN(3), random.IntN(500), random.IntN(5)
+		}
+		if turn >= 300 {
+			limits.CutStep = 1 + random.IntN(20)
+			for row := range before {
+				before[row] *= 500
+			}
 		}
 		recoded := slices.Clone(before)
 		want, wantErr := FitAndRecode(recoded, outcomes, limits)
