@@ -14,14 +14,14 @@ That small job bands made-up sign-ups by how long they waited:
 ```text
   band                  wait  sign-ups  abandoned  gap (bp)  chi-square  next month
      0               unknown      3000      15.0%         -           -        2962
-     1            up to 31 s     37192       5.7%         -           -       23664
-     2   over 31, up to 57 s     28195      10.9%       518       589.4       27159
-     3   over 57, up to 83 s     14245      18.4%       754       463.2       17132
-     4  over 83, up to 138 s     11604      30.2%      1178       491.0       17153
-     5            over 138 s      5764      47.5%      1728       499.4       11930
+     1            up to 30 s     35678       5.6%         -           -       22454
+     2   over 30, up to 60 s     31971      11.1%       545       663.8       30703
+     3   over 60, up to 90 s     14475      20.0%       892       663.9       18137
+     4  over 90, up to 135 s      8778      31.1%      1112       368.3       13262
+     5            over 135 s      6098      47.0%      1585       385.1       12482
 
 Trend: rising
-Drift: 0.133
+Drift: 0.134
 The column now begins [2 1 5 1 1 1 1 1]
 ```
 The gap, in basis points, and the chi-square compare a band with the one before it. In the same folder, `go test ./...` runs the Go tests.

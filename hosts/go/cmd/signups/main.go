@@ -30,7 +30,8 @@ func run(out io.Writer, rows int) error {
 	laterWaits, _ := makeUpMonth(random, rows, 55)
 
 	// Each band has to hold at least 5% of the sign-ups, and differ from its neighbors by more than noise.
-	limits := riskbands.Limits{MinRows: max(1, rows/20), MinChiSquare: 9}
+	// It ends on a quarter of a minute, which a team can say aloud.
+	limits := riskbands.Limits{MinRows: max(1, rows/20), MinChiSquare: 9, CutStep: 15}
 	banding, err := riskbands.FitAndRecode(waits, abandoned, limits)
 	if err != nil {
 		return err
