@@ -16,6 +16,7 @@ import ./groups { fine_cuts, has_few_values, separates_all }
 import ./limits
 import ./merge { best_has_no_needless_split, best_plan }
 import ./plan { Plan, is_best }
+import ./rounding { is_round_cut, rounded_values, rounds_up_to }
 import ./stability
 import ./tally { present_events, row_count, tally_by_band, tally_present }
 
@@ -86,6 +87,13 @@ spec fn is_choice(
     and every cut in banding.cuts { points.has(cut) }
 }
 
+// Says the same of a banding that only cuts at the column's values, rounded up to the step.
+spec fn is_round_choice(banding: Banding, column: [F64], outcomes: [Bool], limits: Limits) -> Bool {
+  banding.describes(column, outcomes)
+    and banding.meets(limits)
+    and every cut in banding.cuts { is_round_cut(cut, column, limits.cut_step) }
+}
+
 // Finds the bands that best predict the outcomes, among those that meet the limits.
 export fn fit(column: [F64], outcomes: [Bool], limits: Limits) -> Banding fails Problem {
   claim if succeeds { result.describes(column, outcomes) }
@@ -103,6 +111,17 @@ export fn fit(column: [F64], outcomes: [Bool], limits: Limits) -> Banding fails 
 
   claim if succeeds and limits.cut_step == 0 {
     every cut in result.cuts { column.has(cut) }
+  }
+
+  // With a step, each cut point is the highest value of the band below it, rounded up.
+  claim if succeeds and limits.cut_step != 0 {
+    every cut in result.cuts {
+      is_round_cut(cut, column, limits.cut_step) and every highest in column {
+        if highest <= cut and every value in column { not (highest < value <= cut) } {
+          rounds_up_to(highest, limits.cut_step, cut)
+        }
+      }
+    }
   }
 
   claim if has_room_for_one_band(column, outcomes, limits) { succeeds }
@@ -134,6 +153,17 @@ export fn fit(column: [F64], outcomes: [Bool], limits: Limits) -> Banding fails 
     }
   }
 
+  // With a step, it's the rounded values that have to be few, and any round cut point is a choice.
+  claim if input_problem(column, outcomes, limits) is none
+      and limits.step() is some(step)
+      and has_few_values(rounded_values(column, step), limits.fine_groups) {
+    every other: Banding {
+      if is_round_choice(other, column, outcomes, limits) {
+        succeeds and not other.is_better_than(result)
+      }
+    }
+  }
+
   if column.size != outcomes.size { fail :lengths_differ }
   if not limits.are_valid() { fail :invalid_limits }
 
@@ -148,6 +178,9 @@ export fn fit(column: [F64], outcomes: [Bool], limits: Limits) -> Banding fails 
     ordinary_rows_are_present(groups, column, outcomes, fine)
     search_weighs_every_choice(best, limits, fine, groups, column, outcomes)
     fine_cuts_lose_no_choice(limits, fine, column, outcomes)
+    if limits.step() is some(step) {
+      rounding_loses_no_choice(limits, fine, rounded_values(column, step), column, outcomes)
+    }
   }
 
   plan = best else fail :no_bands_fit

@@ -34,6 +34,35 @@ proof fn fine_cuts_lose_no_choice(limits: Limits, fine: [F64], column: [F64], ou
   }
 }
 
+proof fn rounding_loses_no_choice(
+  limits: Limits,
+  fine: [F64],
+  rounded: [F64],
+  column: [F64],
+  outcomes: [Bool],
+) {
+  require limits.min_rows >= 1
+  require every cut: F64 {
+    if is_round_cut(cut, column, limits.cut_step) { rounded.has(cut) }
+  }
+
+  require every cut in rounded {
+    every value in column {
+      if cut < value {
+        any higher in rounded { cut < higher }
+      }
+    }
+  }
+
+  claim every other: Banding {
+    if separates_all(fine, rounded) and is_round_choice(other, column, outcomes, limits) {
+      is_choice(other, fine, column, outcomes, limits)
+    }
+  } by {
+    cuts_have_values_above(other, limits, column, outcomes)
+  }
+}
+
 proof fn every_split_is_needed(found: Banding, plan: Plan, groups: [Tally], limits: Limits) {
   require is_best(plan, groups, limits), plan.is_complete(groups, limits), comes_from(found, plan)
   require limits.trend is none or limits.trend == plan.trend
