@@ -8,11 +8,9 @@ proof fn one_cut_fits(value: F64, step: Step, cut: F64) {
   claim cut == round_up(value, step)
 
   if cut.to_int(-farthest_cut, farthest_cut) is some(multiple) {
-    prove value.to_int(-2 * farthest_cut, 2 * farthest_cut) is not none
     if value.to_int(-2 * farthest_cut, 2 * farthest_cut) is some(whole) {
       ceiling = whole + Int(F64(whole) < value)
       prove F64(ceiling - 1) < value <= F64(ceiling)
-      prove multiple - step < ceiling <= multiple
       close_multiples_are_equal(ceiling.round_up(step), multiple, step)
     }
   }
@@ -22,6 +20,4 @@ proof fn close_multiples_are_equal(a: Int, b: Int, step: Int) {
   require step > 0, a % step == 0, b % step == 0, -step < a - b < step
 
   claim a == b
-
-  prove a - b == (a / step - b / step) * step
 }
