@@ -63,6 +63,7 @@ pub fn rounded_values(column: [F64], step: Step) -> List<F64> {
     if is_round_cut(cut, column, step) { result.has(cut) }
   }
 
+  // Rounding leaves no band above a cut point empty.
   claim every cut in result {
     every value in column {
       if cut < value {
@@ -73,7 +74,6 @@ pub fn rounded_values(column: [F64], step: Step) -> List<F64> {
 
   var values = column.filter(value => not value.is_nan())
   for at, edit value in values {
-    invariant values.size == present.size
     invariant every row in 0..at { identical(values[row], round_up(present[row], step)) }
     invariant every row in at..values.size { identical(values[row], present[row]) }
 
@@ -81,27 +81,10 @@ pub fn rounded_values(column: [F64], step: Step) -> List<F64> {
   }
 
   spec multiples = values
-  prove every cut: F64 {
-    every value in present {
-      if rounds_up_to(value, step, cut) { cut == round_up(value, step) }
-    }
-  } by {
-    one_cut_fits(value, step, cut)
-  }
-
-  prove every rounded in multiples { not rounded.is_nan() }
-  prove every rounded in multiples {
-    not rounded.is_finite() or is_round_cut(rounded, column, step)
-  }
-
-  prove every value in column { value.is_nan() or multiples.has(round_up(value, step)) }
-  prove every value in present {
-    round_up(value, step) == -F64.infinity() or value <= round_up(value, step)
-  }
+  proof multiples_are_the_round_cuts(multiples, column, step)
 
   lowest = lowest_finite(values)
   for at, edit value in values {
-    invariant values.size == multiples.size
     invariant every row in 0..at {
       values[row] == (if multiples[row] < lowest { lowest } else { multiples[row] })
     }
