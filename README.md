@@ -78,24 +78,31 @@ A missing value is a NaN, and goes in band 0. Ordinary bands count up from 1, an
 | `MinEvents` | The fewest rows of each outcome, true and false, in an ordinary band | No limit |
 | `MinGap` | The least difference between neighbors' rates, in basis points, so 250 is 2.5 percentage points. It's at most 10,000 | No limit |
 | `MinChiSquare` | The least chi-square between neighbors | No limit |
+| `CutStep` | The whole number that each cut point is a multiple of, in the column's own units. It's at most 1,000,000,000 | Cut points aren't rounded |
 | `MaxMemory` | The most bytes that the fit holds at a time, beside your column and outcomes | 2 GiB plus 32 bytes a row |
 
 **Set `MinChiSquare` to 9, or noise will earn bands.** The textbook 4 doesn't mean 95% confidence here, since a fit picks the best of many cuts. In trials, 4 still split up to nearly half of the months in which waiting made no difference. For bands of n1 and n2 rows with e1 and e2 events, let N = n1 + n2 and E = e1 + e2. The chi-square is N × (e1×n2 − e2×n1)² / (n1 × n2 × E × (N − E)), or zero if the rates are equal.
 
 Meeting `MinEvents`, `MinGap` or `MinChiSquare` exactly is enough, and rounding never decides it. A fit finds the best bands that meet all the limits together, so it may cut where a fit without them doesn't. If no split qualifies, you get one band with no trend. But no limit gives way to another, so if `MaxRows` forces a split and none qualifies, the error is `ErrNoBandsFit`. If the rows that have a value hold fewer than `MinEvents` of either outcome, it's `ErrTooFewEvents`. Differing lengths, invalid limits and too few rows are reported first.
 
+**For cut points that a team can say aloud,** set `CutStep`. Each cut point is then the highest value of the band below it, rounded up to a multiple of the step. With a step of 15, 21.679 gives 30, 30 stays as it is, and -12.5 gives 0. The fit only weighs such cut points, so the counts and all the other limits hold at them, and the bands may differ from those of a fit without a step. Values that round to the same multiple always share a band. The banding is stored and used like any other.
+
+With a `CutStep`, no cut point is infinite, or further than 10^15 from zero. Values out there are still ordinary ones, and go in the first or last ordinary band. Those that round up to less than -10^15 never get a band of their own, since it would have no cut point to end at.
+
 **To defend a cut,** call `MeasureEvidence(banding)`, which also works for a stored banding. It returns a `Gap`, in basis points, and a `ChiSquare` for each cut point. They're rounded, but never below a limit that the two bands meet. It returns `ErrInvalidCounts` if the bands don't match the cut points in number, an ordinary band is empty, a count is negative, or a band has more events than rows.
 
-**A tight `MaxRows` can be refused although some bands would meet it.** Bands only end where fine groups do, and a fit doesn't try finer groups before it returns `ErrNoBandsFit`. For example, 3,000 distinct values make 100 groups of 30 rows, which can't be merged into three bands of 990 to 1,010. Raise `FineGroups`, here to 300, or else loosen `MaxRows` or `MaxBands`. More groups won't help if one value alone has more than `MaxRows` rows.
+**A tight `MaxRows` can be refused although some bands would meet it.** Bands only end where fine groups do, and a fit doesn't try finer groups before it returns `ErrNoBandsFit`. For example, 3,000 distinct values make 100 groups of 30 rows, which can't be merged into three bands of 990 to 1,010. Raise `FineGroups`, here to 300, or else loosen `MaxRows` or `MaxBands`. More groups won't help if one value alone has more than `MaxRows` rows. Nor will they if the values that round to one multiple of `CutStep` do, so then lower the step.
 
 **A fit that needs more than `MaxMemory` stops** with `ErrMemoryLimit`, which `errors.Is` also matches to `ErrStopped`. Your column is as it was, and the memory is given back, though glibc may keep up to 64 MiB a thread for later use. Lower `FineGroups` or `MaxBands`, or raise `MaxMemory`. A fit never settles for coarser bands to save memory. The limit is for one fit, so fits that run at once may each take that much. It's set by the Go package, and the Stet calls have no such limit.
 
 ## How it works
 The values are first split into fine groups (groups.stet). The *even share* is the number of rows that have a value, divided by `FineGroups` and rounded up. A value with more than twice that many rows, such as no wait at all, is *common*, and has a group of its own. The other values are spread evenly over the remaining groups. Their share is their own number of rows, divided by `FineGroups` less two for each common value, and rounded up.
 
+With a `CutStep`, the groups are formed in the same way from the rounded values (rounding.stet). Those over 10^15 count as one value, and those under -10^15 count as the lowest of the others.
+
 Dynamic programming merges neighbors into the bands that predict the outcomes with the least squared error, within the limits (merge.stet). Errors are compared exactly, so rounding never settles a tie (errors.stet), and so are gaps and chi-squares (contrast.stet). Drift is the population stability index over all the bands, which compares only how the rows are spread, and not their outcomes (stability.stet). riskbands.stet has the calls and their claims, and proofs/ has the lemmas.
 
-On one core, ten million rows take about 0.3 s to fit, and a hundred million take 4 s to fit and recode. A fit uses about 16 bytes a row beside the column, and reserves up to 24, which is what `MaxMemory` counts. Merging grows with the square of `FineGroups`: it takes a few milliseconds by default, about 2 s and up to 1 GB for 1,000 groups and 20 bands, and 3 GB or so for 5,000 groups and 5 bands. That last is over the default limit. Time and memory also grow with the number of bands, but the search stops once more can't help, so a `MaxBands` that's never reached costs little.
+On one core, ten million rows take about 0.3 s to fit, and a hundred million take 4 s to fit and recode. A fit uses about 16 bytes a row beside the column, and reserves up to 24, which is what `MaxMemory` counts. With a `CutStep`, it takes about the same time and memory. Merging grows with the square of `FineGroups`: it takes a few milliseconds by default, about 2 s and up to 1 GB for 1,000 groups and 20 bands, and 3 GB or so for 5,000 groups and 5 bands. That last is over the default limit. Time and memory also grow with the number of bands, but the search stops once more can't help, so a `MaxBands` that's never reached costs little.
 
 With the default `FineGroups` and `MaxBands`, the three limits on noise add a few milliseconds at most. With 1,000 groups and 5 bands, merging takes about 0.3 s without them, and up to 0.4 s with `MinEvents` and `MinGap`. `MinChiSquare` makes the time grow with up to the cube of `FineGroups`. For 1,000 groups and 5 bands, it's about 0.6 s if the rate keeps to a trend, and 2 s if it rises and then falls, in up to 300 MB. For 20 bands, those become 3 s and 16 s, in about 700 MB.
 
@@ -108,8 +115,8 @@ For every input to the Stet calls:
 - Each band's reported counts are those of the rows that get its number, and the rows add up to the column's length. Drift counts the later rows just as exactly.
 - The bands are the best. No other merging of the fine groups that meets the limits and keeps to a trend has a lower squared error, compared exactly. On a tie, none has fewer bands, and then a falling one never wins over a rising one.
 - Neighboring bands only have the same rate if they'd be over the maximum size as one, and never if `MinGap` or `MinChiSquare` is set.
-- Every cut point is a value from the column.
-- There are at most `FineGroups` groups. If there are no more distinct values than that, each has its own group, so no choice of cut points among the values is better.
+- Without a `CutStep`, every cut point is a value from the column. With one, it's exactly a whole multiple of the step, at most 10^15 from zero, and is the highest value of the band below it, rounded up.
+- There are at most `FineGroups` groups. If there are no more distinct values than that, each has its own group, so no choice of cut points among the values is better. With a `CutStep`, this and the next point go for the rounded values.
 - A common value has a group of its own. A group that has different values in it has at most twice the other values' share, wherever the common values lie and however many there are.
 - A fit is refused for the reason that it gives. With sound input, that can only be that no merging of the fine groups meets the limits, and never happens if the values that are present would meet them as one band.
 - `FitAndRecode` gives just what `Fit` does, and recodes by the cut points that it returns. A refused call leaves the column as it was.
@@ -126,9 +133,9 @@ Where the proofs stop:
 ## What's only tested
 - The formula for a band's contribution to drift: that it's the population stability index's, that it's finite and never negative, and that a change in spread makes the index positive. A share under 0.0001 counts as 0.0001, so a change among only such bands leaves the index at zero.
 - That the evidence's figures are close to the exact ones, and never below a limit that's met. The fractions behind them are proved to reach just the limits that are met, but rounding those to floats isn't proved.
-- That a fit with none of the three limits on noise picks the same among exactly tied bandings as it did before they were added, and that limits which the answer already meets don't change it.
+- That a fit with no `CutStep` and none of the three limits on noise picks the same among exactly tied bandings as it did before they were added, and that limits on noise which the answer already meets don't change it.
 - Which reason `Recode` and `MeasureDrift` give for a refusal.
-- That the order of the rows makes no difference.
+- That the order of the rows makes no difference, and that a cut point of zero is never -0.
 - Just where the fine groups end, within the sizes that are proved.
 - That a `MaxBands` that isn't reached costs little time, and that the limits on noise add under a tenth of a second by default.
 - That a fit keeps to `MaxMemory`, gives the same answer under any limit that's enough, and otherwise leaves the column as it was and gives its memory back. Telling that stop from the system's refusal of memory has only been tried by hand.
