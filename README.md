@@ -107,28 +107,36 @@ On one core, ten million rows take about 0.3 s to fit, and a hundred million tak
 With the default `FineGroups` and `MaxBands`, the three limits on noise add a few milliseconds at most. With 1,000 groups and 5 bands, merging takes about 0.3 s without them, and up to 0.4 s with `MinEvents` and `MinGap`. `MinChiSquare` makes the time grow with up to the cube of `FineGroups`. For 1,000 groups and 5 bands, it's about 0.6 s if the rate keeps to a trend, and 2 s if it rises and then falls, in up to 300 MB. For 20 bands, those become 3 s and 16 s, in about 700 MB.
 
 ## What's proved
-For every input to the Stet calls:
+These hold for every input to the Stet library. The Go package that passes your limits in and copies the answers out is only tested.
+
+The bands:
 - Equal values share a band, and a larger value is never in a lower one. Band 0 has all the missing values, and nothing else.
-- Every ordinary band meets the minimum and maximum size, and there are no more than `MaxBands`.
-- Every ordinary band has `MinEvents` of each outcome, and every two neighbors have `MinGap` and `MinChiSquare`, compared exactly.
-- Outcome rates, compared as exact fractions, never go against the reported trend, or against the one that you asked for. There's no trend exactly when all the rates are equal.
-- Each band's reported counts are those of the rows that get its number, and the rows add up to the column's length. Drift counts the later rows just as exactly.
-- The bands are the best. No other merging of the fine groups that meets the limits and keeps to a trend has a lower squared error, compared exactly. On a tie, none has fewer bands, and then a falling one never wins over a rising one.
-- Neighboring bands only have the same rate if they'd be over the maximum size as one, and never if `MinGap` or `MinChiSquare` is set.
-- Without a `CutStep`, every cut point is a value from the column. With one, it's exactly a whole multiple of the step, at most 10^15 from zero, and is the highest value of the band below it, rounded up.
-- There are at most `FineGroups` groups. If there are no more distinct values than that, each has its own group, so no choice of cut points among the values is better. With a `CutStep`, this and the next point go for the rounded values.
-- A common value has a group of its own. A group that has different values in it has at most twice the other values' share, wherever the common values lie and however many there are.
-- A fit is refused for the reason that it gives. With sound input, that can only be that no merging of the fine groups meets the limits, and never happens if the values that are present would meet them as one band.
+- Each band's reported counts are those of the rows that get its number, and the rows add up to the column's length.
 - `FitAndRecode` gives just what `Fit` does, and recodes by the cut points that it returns. A refused call leaves the column as it was.
-- Evidence is refused just when the counts are unsound, in the ways given above. Otherwise each cut point gets figures that are worked out from its own two bands. Their values are only tested.
-- Drift is exactly zero if every band has the share of the rows that it had. The index is the sum of the contributions, added in order, and each is worked out from its own band's counts.
 - Recoding allocates no memory, so it can't run out halfway through a column.
-- The library's own code has no overflow, bad index or integer division by zero.
+
+The limits and the trend, none of which apply to band 0:
+- Every band meets `MinRows`, `MaxRows` and `MinEvents`, and there are no more than `MaxBands`. Every two neighbors meet `MinGap` and `MinChiSquare`, compared exactly.
+- Outcome rates, compared exactly, never go against the reported trend, or against the one that you asked for. A fit reports no trend if all the rates are equal, and only then.
+- Neighboring bands only have the same rate if they'd be over `MaxRows` as one, and never if `MinGap` or `MinChiSquare` is set.
+- Without a `CutStep`, every cut point is a value from the column. With one, it's exactly a whole multiple of the step, at most 10^15 from zero, and is the highest value of the band below it, rounded up.
+- No other merging of the fine groups that meets the limits and keeps to a trend has a lower squared error, compared exactly. A tie goes to the fewer bands, and then to a rising trend over a falling one.
+- A fit is refused for the reason that it gives. `ErrNoBandsFit` means that no merging of the fine groups meets the limits. You never get it if all the values would meet them as one band.
+
+The fine groups, where "values" are the rounded ones if there's a `CutStep`:
+- There are at most `FineGroups` groups. If there are no more distinct values than that, each has its own group, so no other cut points among the values are better.
+- A common value has a group of its own. A group of several different values has at most twice the other values' share of rows. "How it works" defines both terms.
+
+Drift and evidence:
+- Drift counts each later row once, in the band that recoding would give it. Each band's contribution comes from its own share of the rows, then and now, and the index is their sum. It's exactly zero if no share has changed.
+- `MeasureEvidence` refuses the counts listed under "To defend a cut", and no others. Each cut point's figures come from its own two bands, but their values are only tested.
+
+The library's own code has no overflow, bad index or integer division by zero.
 
 Where the proofs stop:
-- They rely on the claims of Stet's own libraries, such as those of its sort and its big integers.
-- "Best" is among the fine groups. With more distinct values than groups, a cut inside a group could be better, or could meet limits that were refused.
-- They say nothing else about time or memory, or about a call that runs out of memory.
+- The bands are only the best among the fine groups. A cut inside a group could be better, or could meet limits that were refused. A group holds different values if there are more of those than `FineGroups`, or if a `CutStep` rounds them alike.
+- Apart from recoding's use of memory, they say nothing about time or memory, or about a call that runs out of memory.
+- They rely on the claims of Stet's own libraries, such as those of its sort and its big integers, and some of those are assumed.
 
 ## What's only tested
 - The formula for a band's contribution to drift: that it's the population stability index's, that it's finite and never negative, and that a change in spread makes the index positive. A share under 0.0001 counts as 0.0001, so a change among only such bands leaves the index at zero.
