@@ -7,6 +7,7 @@ import (
 	"math/rand/v2"
 	"reflect"
 	"slices"
+	"strings"
 	"sync"
 	"testing"
 )
@@ -242,6 +243,58 @@ func TestEveryResultComesBackFromJSONAsItWas(t *testing.T) {
 		expectError(t, err, nil)
 		kept := record{"wait", banding, drift}
 		expectEqual(t, storeAndLoad(t, kept), kept)
+	}
+}
+
+const storedBanding = `{"Cuts":[10,50],"Bands":[{"Rows":0,"Events":0},{"Rows":100,"Events":5},` +
+	`{"Rows":100,"Events":20},{"Rows":100,"Events":60}],"Trend":1}`
+
+// loadEdited reads storedBanding with one part of it replaced.
+func loadEdited(part, replacement string) (banding Banding, err error) {
+	err = json.Unmarshal([]byte(strings.Replace(storedBanding, part, replacement, 1)), &banding)
+	return banding, err
+}
+
+func TestANullCutIsRefused(t *testing.T) {
+	banding, err := loadEdited("", "")
+	expectError(t, err, nil)
+	waits := []float64{0, 5, 30, 70}
+	expectError(t, Recode(waits, banding.Cuts), nil)
+	expectEqual(t, waits, []float64{1, 1, 2, 3})
+
+	for _, cuts := range []string{`[null,50]`, `[-5,null]`} {
+		if banding, err := loadEdited(`[10,50]`, cuts); err == nil {
+			t.Errorf("%s was loaded as %v", cuts, banding.Cuts)
+		}
+	}
+}
+
+func TestANullBandOrCountIsRefused(t *testing.T) {
+	banding, err := loadEdited("", "")
+	expectError(t, err, nil)
+	drift, err := MeasureDrift(slices.Repeat([]float64{5, 30, 70}, 100), banding)
+	expectError(t, err, nil)
+	expectEqual(t, drift.Index, 0)
+
+	for _, band := range []string{`{"Rows":null,"Events":20}`, `{"Rows":100,"Events":null}`, `null`, `{"rows": null }`} {
+		if banding, err := loadEdited(`{"Rows":100,"Events":20}`, band); err == nil {
+			t.Errorf("%s was loaded as %v", band, banding.Bands[2])
+		}
+	}
+}
+
+func TestWhatTheLibraryStoresStillOpens(t *testing.T) {
+	banding, err := loadEdited(`[10,50]`, `["-Infinity",0]`)
+	expectError(t, err, nil)
+	expectEqual(t, banding, Banding{Cuts{math.Inf(-1), 0}, []Band{{}, {100, 5}, {100, 20}, {100, 60}}, Rising})
+
+	for text, want := range map[string]Banding{
+		`{"Cuts":null,"Bands":[{"Rows":0,"Events":0},{"Rows":300,"Events":30}],"Trend":0}`: {Bands: []Band{{}, {300, 30}}},
+		`{"Cuts":null,"Bands":null,"Trend":0}`:                                             {},
+	} {
+		var loaded Banding
+		expectError(t, json.Unmarshal([]byte(text), &loaded), nil)
+		expectEqual(t, loaded, want)
 	}
 }
 
