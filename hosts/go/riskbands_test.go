@@ -6,6 +6,7 @@ import (
 	"math"
 	"math/rand/v2"
 	"reflect"
+	"regexp"
 	"slices"
 	"strings"
 	"sync"
@@ -295,6 +296,40 @@ func TestWhatTheLibraryStoresStillOpens(t *testing.T) {
 		var loaded Banding
 		expectError(t, json.Unmarshal([]byte(text), &loaded), nil)
 		expectEqual(t, loaded, want)
+	}
+}
+
+// This finds the places in the stored text, so it also covers a field that's added later.
+func TestNoStoredCutOrCountCanBeNull(t *testing.T) {
+	type record struct {
+		Banding
+		Drift Drift
+	}
+
+	numbers, bands := regexp.MustCompile(`"-Infinity"|-?\d[-+.e\d]*`), regexp.MustCompile(`\{[^{}]*\}`)
+	beforeOtherFigure := regexp.MustCompile(`"(Trend|Index|Contribution)":$`)
+	random := rand.New(rand.NewPCG(13, 14))
+	for range 100 {
+		column, outcomes := make([]float64, 40), make([]bool, 40)
+		for row := range column {
+			column[row] = math.Log(float64(random.IntN(8)))
+			outcomes[row] = random.IntN(2) == 0
+		}
+		banding, err := Fit(column, outcomes, Limits{MinRows: 1})
+		expectError(t, err, nil)
+		drift, err := MeasureDrift(column[:20], banding)
+		expectError(t, err, nil)
+		stored, err := json.Marshal(record{banding, drift})
+		expectError(t, err, nil)
+
+		for _, place := range append(numbers.FindAllIndex(stored, -1), bands.FindAllIndex(stored, -1)...) {
+			before, after := stored[:place[0]], stored[place[1]:]
+			damaged := slices.Concat(before, []byte(" null "), after)
+			opens := json.Unmarshal(damaged, new(record)) == nil
+			if !json.Valid(damaged) || opens != beforeOtherFigure.Match(before) {
+				t.Fatalf("opens is %v for %s", opens, damaged)
+			}
+		}
 	}
 }
 
