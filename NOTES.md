@@ -1,7 +1,7 @@
 # Notes
 
 ## Open questions
-None.
+- Should a stored band that leaves out `Rows` or `Events` be refused, as a null is? It's read as 0, and the library never writes one.
 
 ## Rules that must always hold
 1. Equal values always share a band, and a larger value is never in a lower band.
@@ -19,6 +19,7 @@ None.
 13. A cut's reported gap and chi-square are never below a limit that its two bands meet.
 14. With a `CutStep`, every cut point is exactly a whole multiple of it: the highest value of the band below, rounded up. None is infinite, -0, or further than 10^15 from zero.
 15. A fit without a `CutStep` gives just what it gave before there was one, as quickly.
+16. A null is never read as a cut point or a count, and what the library stored always opens.
 
 ## Other rules
 - The limits and the trend apply only to ordinary bands. Band 0 is always reported, even if it's empty.
@@ -34,6 +35,7 @@ None.
 - A fit that stops for memory, or that asked for over 64 MiB in all, has glibc return the process's freed memory to the system. A smaller one leaves its memory with malloc, for the next.
 - If the system refuses memory before `MaxMemory` is reached, the error is a plain `ErrStopped`, since raising the limit wouldn't help.
 - Infinities are ordinary values, and -0 equals 0. If -infinity gets a band of its own, as it only can without a `CutStep`, then it's a cut point, which is stored in JSON as the string "-Infinity".
+- A stored `Drift` is refused if a band or its rows are null. A null for a trend, a drift index or a contribution is read as 0.
 - Later values outside the fitted range go in the first or last ordinary band.
 - In the drift index, a band's share counts as at least 0.0001, so an empty band gives a finite index. An empty later column is refused.
 - A cut's gap is never negative, whichever way the rates go.
