@@ -144,6 +144,56 @@ func TestUnlimitedBandsAreCheapWheneverFewAreFound(t *testing.T) {
 	}
 }
 
+// climbAndDrop has 1,000 waits whose rates climb, until the longest are called back.
+func climbAndDrop() []Band {
+	waits := slices.Repeat([]Band{{1_000, 20}}, 1_000)
+	for wait := range 700 {
+		waits[wait].Events = 50 + wait
+	}
+	return waits
+}
+
+// fromZero is like columnOf, but its waits start at 0.
+func fromZero(waits []Band) (column []float64, outcomes []bool) {
+	column, outcomes = columnOf(waits...)
+	for row := range column {
+		column[row]--
+	}
+	return column, outcomes
+}
+
+// Against the best trend, each further band gains something, for hundreds of bands.
+func TestTwoBandsAreFoundWhateverMaxBandsIs(t *testing.T) {
+	waits := climbAndDrop()
+	for _, want := range []Banding{
+		{Cuts{699}, []Band{{}, {700_000, 279_650}, {300_000, 6_000}}, Falling},
+		{Cuts{299}, []Band{{}, {300_000, 6_000}, {700_000, 279_650}}, Rising},
+	} {
+		column, outcomes := fromZero(waits)
+		for _, least := range []int{0, 9} {
+			for _, most := range []int{2, 5, 100, 1_000} {
+				banding, err := Fit(column, outcomes, Limits{MinRows: 1_000, FineGroups: 1_000, MaxBands: most, MinChiSquare: least})
+				if err != nil {
+					t.Fatalf("with MaxBands %d and MinChiSquare %d: %v", most, least, err)
+				}
+				expectEqual(t, banding, want)
+			}
+			expectSpareBandsAreCheap(t, column, outcomes, Limits{MinRows: 1_000, FineGroups: 1_000, MinChiSquare: least})
+		}
+		slices.Reverse(waits)
+	}
+}
+
+func TestTheTrendThatLosesWithFewBandsMayWinWithMore(t *testing.T) {
+	waits := []Band{{100, 80}, {100, 5}, {100, 10}, {100, 50}, {100, 60}, {100, 70}}
+	for _, most := range []int{2, 3} {
+		expectEqual(t, fitWaits(t, Limits{MaxBands: most}, waits...),
+			Banding{Cuts{1}, []Band{{}, {100, 80}, {500, 195}}, Falling})
+	}
+	expectEqual(t, fitWaits(t, Limits{MaxBands: 1_000}, waits...),
+		Banding{Cuts{3, 4, 5}, []Band{{}, {300, 95}, {100, 50}, {100, 60}, {100, 70}}, Rising})
+}
+
 // tent has rates that rise evenly and then fall. It's among the slowest shapes for a limit on
 // chi-square, since the search keeps many plans, and many bands can follow none of them.
 func tent(groups, rowsEach int) (column []float64, outcomes []bool) {
