@@ -4,6 +4,7 @@ import (
 	"crypto/sha256"
 	"fmt"
 	"math/rand/v2"
+	"slices"
 	"testing"
 )
 
@@ -41,4 +42,34 @@ func TestFitsWithNoLimitOnNoiseGiveWhatTheyAlwaysHave(t *testing.T) {
 		fmt.Fprintln(digest, banding, err == ErrTooFewRows, err == ErrNoBandsFit)
 	}
 	expectEqual(t, fmt.Sprintf("%x", digest.Sum(nil)[:8]), "6fbf222aadb36966")
+}
+
+// The digest is of what the library gave when it searched both trends until no plan gained.
+func TestFitsWithRoomForManyBandsGiveWhatTheyAlwaysHave(t *testing.T) {
+	random := rand.New(rand.NewPCG(15, 16))
+	digest := sha256.New()
+	for range 20_000 {
+		waits := make([]Band, 6+random.IntN(20))
+		rowsEach, noise := 1+random.IntN(12), 1+random.IntN(12)
+		climb := random.IntN(len(waits) + 1)
+		for at := range waits {
+			waits[at] = Band{rowsEach, (at*rowsEach/(climb+1) + random.IntN(noise)) % (rowsEach + 1)}
+		}
+		if random.IntN(2) == 0 {
+			slices.Reverse(waits)
+		}
+		column, outcomes := columnOf(waits...)
+		limits := Limits{
+			MinRows:  1 + random.IntN(2*rowsEach),
+			MaxRows:  []int{0, 0, 2*rowsEach + random.IntN(len(column)/2)}[random.IntN(3)],
+			MaxBands: []int{6, 7, 8, 1_000}[random.IntN(4)],
+			Trend:    []Trend{NoTrend, NoTrend, Rising, Falling}[random.IntN(4)],
+		}
+		if random.IntN(2) == 0 {
+			limits.MinEvents, limits.MinGap, limits.MinChiSquare = random.IntN(2), 500*random.IntN(2), random.IntN(3)
+		}
+		banding, err := Fit(column, outcomes, limits)
+		fmt.Fprintln(digest, banding, err == ErrTooFewEvents, err == ErrNoBandsFit)
+	}
+	expectEqual(t, fmt.Sprintf("%x", digest.Sum(nil)[:8]), "5e954a6b60346c23")
 }
