@@ -144,6 +144,45 @@ func TestUnlimitedBandsAreCheapWheneverFewAreFound(t *testing.T) {
 	}
 }
 
+// A stretch in which the rate slopes has use for many bands, even if the whole column hasn't.
+func TestUnlimitedBandsAreCheapEvenIfPartOfTheRateSlopes(t *testing.T) {
+	const groups, rowsEach = 300, 400
+	const rows = groups * rowsEach
+	for seed := range uint64(40) {
+		t.Run(fmt.Sprint("seed ", seed), func(t *testing.T) {
+			random := rand.New(rand.NewPCG(seed, 1))
+
+			// Each stretch climbs or is flat, and starts lower than the one before it.
+			var waits []Band
+			stretches, first := 2+random.IntN(2), rowsEach/2
+			for stretch := range stretches {
+				first -= random.IntN(first + 1)
+				rise := (rowsEach/4 + random.IntN(rowsEach/4)) >> stretch
+				if stretch > 0 && random.IntN(2) == 0 {
+					rise = 0
+				}
+				for at := range groups / stretches {
+					waits = append(waits, Band{rowsEach, first + rise*at*stretches/groups})
+				}
+			}
+			if random.IntN(2) == 0 {
+				slices.Reverse(waits)
+			}
+
+			column, outcomes := columnOf(waits...)
+			limits := Limits{
+				MinRows:    []int{1, 1, rows / 50}[random.IntN(3)],
+				MaxRows:    []int{0, 0, rows / 2, rows / 4}[random.IntN(4)],
+				FineGroups: groups,
+				Trend:      []Trend{NoTrend, NoTrend, Rising, Falling}[random.IntN(4)],
+			}
+			expectSpareBandsAreCheap(t, column, outcomes, limits)
+			limits.MinEvents, limits.MinGap, limits.MinChiSquare = random.IntN(6), random.IntN(50), random.IntN(2)
+			expectSpareBandsAreCheap(t, column, outcomes, limits)
+		})
+	}
+}
+
 // climbAndDrop has 1,000 waits whose rates climb, until the longest are called back.
 func climbAndDrop() []Band {
 	waits := slices.Repeat([]Band{{1_000, 20}}, 1_000)
