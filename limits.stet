@@ -77,6 +77,11 @@ pub fn Limits.allows_neighbors(self, a: Tally, b: Tally) -> Bool {
   have_gap(a, b, @min_gap) and have_chi_square(a, b, @min_chi_square)
 }
 
+// Returns true if the two bands have the same rate, and wouldn't be too large as one.
+pub fn Limits.is_needless_split(self, a: Tally, b: Tally) -> Bool {
+  a.has_same_rate(b) and not (@max_rows is some(most) and a.rows + b.rows > most)
+}
+
 // Returns true if a band's rate is all that decides which bands may follow it. A chi-square depends
 // on its size as well.
 pub fn Limits.only_compares_rates(self) -> Bool { @min_chi_square <= 0 }

@@ -3,8 +3,8 @@
 // Each round adds one band to the plans of the round before. Whether a band may be added depends on
 // the rate of the plan's last band, so one best plan for each end isn't enough. Instead each end
 // has a frontier: the plans that no other beats on both error and room left for the next rate.
-// The search ends at the limit on bands, or once a round gains nothing. With g groups and b rounds,
-// it takes about b * g^2 * log g steps.
+// The search ends at the limit on bands, or once a round gains nothing, or a floor shows that no
+// plan with more bands can win. With g groups and b rounds, it takes about b * g^2 * log g steps.
 //
 // A limit on chi-square makes a last band's size matter too, so a plan with more error and less
 // room may be the only one that some band can follow. A frontier then keeps the best plan for every
@@ -14,6 +14,7 @@ part proofs/merge
 
 import ./contrast { any_bands_reach_zero }
 import ./errors { joining_keeps_error, squared_error }
+import ./floor { Floor }
 import ./limits { Limits, Trend }
 import ./plan {
   Plan, Span, can_be_one_band, error_of, has_room_of, is_allowed, is_best, is_better, is_merging,
@@ -46,13 +47,22 @@ pub fn best_plan(groups: [Tally], limits: Limits) -> Plan? {
   claim if limits.max_bands >= 1 and can_be_one_band(groups, limits) { result is not none }
   claim is_best(result, groups, limits)
 
-  if limits.trend is some(trend) { return best_with_trend(groups, limits, trend) }
-  rising = best_with_trend(groups, limits, :rising)
-  falling = best_with_trend(groups, limits, :falling)
+  if limits.trend is some(trend) {
+    return best_with_trend(groups, limits, trend, Floor(groups, limits, trend))
+  }
+
+  // The trend with the lower floor goes first, since its best plan may rule out the other.
+  (up, down) = (Floor(groups, limits, :rising), Floor(groups, limits, :falling))
+  (lower, higher) = if down.is_below(up) { (down, up) } else { (up, down) }
+  first = best_with_trend(groups, limits, lower.trend, lower)
+  if higher.rules_out(1, first) { return first }
+
+  second = best_with_trend(groups, limits, higher.trend, higher)
+  (rising, falling) = if lower.trend == :rising { (first, second) } else { (second, first) }
   if falling is some(plan) and plan.beats(rising) { falling } else { rising }
 }
 
-fn best_with_trend(groups: [Tally], limits: Limits, trend: Trend) -> Plan? {
+fn best_with_trend(groups: [Tally], limits: Limits, trend: Trend, floor: Floor) -> Plan? {
   require limits.min_rows >= 1
   proved require row_count(groups) <= Size.largest()
 
@@ -86,6 +96,7 @@ fn best_with_trend(groups: [Tally], limits: Limits, trend: Trend) -> Plan? {
     round = next
     proof last_plan_is_best(round, groups, limits)
     if round.frontiers[groups.size].last() is some(plan) and plan.beats(best) { best = plan }
+    if floor.rules_out(round.band_count + 1, best) { return best }
   }
 
   prove every rival: List<Span> {

@@ -9,7 +9,11 @@ import ./tally { Tally, event_count, row_count }
 pub data Span { start: Size, end: Size, tally: Tally }
 
 // The estimate is of the bands' squared error.
-pub type Plan { pub readonly trend: Trend, pub readonly spans: List<Span>, estimate: Estimate }
+pub type Plan {
+  pub readonly trend: Trend,
+  pub readonly spans: List<Span>,
+  pub readonly estimate: Estimate,
+}
   claim every span in @spans { span.tally.rows > 0 }
   claim rows_in(@spans) <= Size.largest() and @estimate.is_for_rows(rows_in(@spans))
   claim @estimate.holds(error_of(@spans))
