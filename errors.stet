@@ -56,6 +56,11 @@ pub spec fn Estimate.holds(self, error: Int) -> Bool {
   @low * exact_one() <= error * fixed_point_one <= @high * exact_one()
 }
 
+// Says that a number in fixed point is at most the error.
+pub spec fn is_at_most(fixed: Int, error: Int) -> Bool {
+  fixed * exact_one() <= error * fixed_point_one
+}
+
 // Returns the estimate for one more band.
 pub fn Estimate.with_band(self, band: Tally) -> Estimate {
   proved require band.rows > 0 and @is_for_rows(Size.largest())

@@ -7,25 +7,72 @@
 // hide. The least score then gives a floor that rises by that reward with each band. Needless
 // splits would earn it for nothing, and are left out, since the best merging never has one.
 
-import ./errors { Estimate }
+part proofs/floor
+
+import ./errors { Estimate, exact_one, is_at_most, squared_error }
 import ./limits { Limits, Trend }
-import ./plan { Plan }
-import ./tally { Tally }
+import ./plan {
+  Plan, Span, error_of, is_lean, is_merging, last_band, level, levels_follow_trend, may_follow,
+  room_is_enough,
+}
+import ./tally { Tally, event_count, row_count }
 
 // The least score is none if no merging meets the limits.
 pub type Floor { pub readonly trend: Trend, reward: Size, least_score: i128? }
+  claim if @least_score is some(least) { least <= 1 << 121 }
+
+pub spec fn Floor.is_under(self, spans: [Span]) -> Bool {
+  @least_score is some(least) and scores_at_least(spans, least, @reward)
+}
+
+// Says that the floor is under every merging of the groups that has no needless split.
+pub spec fn Floor.holds(self, groups: [Tally], limits: Limits) -> Bool {
+  every rival: List<Span> {
+    if is_rival(rival, groups, groups.size, limits, @trend) { @is_under(rival) }
+  }
+}
+
+spec fn scores_at_least(spans: [Span], score: Int, reward: Int) -> Bool {
+  opaque
+
+  is_at_most(score + reward * spans.size, error_of(spans))
+}
+
+pub spec fn is_rival(
+  spans: [Span],
+  groups: [Tally],
+  end: Int,
+  limits: Limits,
+  trend: Trend,
+) -> Bool {
+  spans.size >= 1 and is_merging(spans, groups, end, limits, trend) and is_lean(spans, limits)
+}
 
 // The pass takes about as long as one of the search's later rounds. If no more bands than this are
 // allowed, that would be a large part of the whole, and the floor is left at zero.
 const few_bands = 10
 
 pub fn Floor.new(groups: [Tally], limits: Limits, trend: Trend) -> Floor {
+  proved require limits.min_rows >= 1 and row_count(groups) <= Size.largest()
+
+  claim result.trend == trend and result.holds(groups, limits)
+
+  proof zero_is_a_floor()
   if limits.max_bands <= few_bands { return Floor { trend, reward: 0, least_score: 0 } }
 
   reward = groups.sum(group => group.rows)
   var pass = Pass { trend, reward, endings: [List<Ending>()] }
-  for _ in 0..groups.size { pass.endings.push(pass.next_endings(groups, limits)) }
-  Floor { trend, reward, least_score: pass.endings[groups.size].first()?.score }
+  proof nothing_starts_at_end(pass.endings[0], groups, 0, limits, trend, reward)
+  for done in 0..groups.size {
+    invariant pass.trend == trend and pass.reward == reward and pass.endings.size == done + 1
+    invariant pass.misses_nothing(groups, limits)
+
+    pass.endings.push(pass.next_endings(groups, limits))
+  }
+
+  floor = Floor { trend, reward, least_score: pass.endings[groups.size].first()?.score }
+  proof first_ending_is_floor(pass, floor, groups, limits)
+  floor
 }
 
 pub fn Floor.is_below(self, other: Floor) -> Bool {
@@ -35,6 +82,16 @@ pub fn Floor.is_below(self, other: Floor) -> Bool {
 // Returns true if `best` is sure to have a lower error than any merging into at least that many
 // bands, none of them needless.
 pub fn Floor.rules_out(self, band_count: Size, best: Plan?) -> Bool {
+  claim every rival: List<Span> {
+    if result and rival.size >= band_count and @is_under(rival) {
+      best is some(plan) and error_of(plan.spans) < error_of(rival)
+    }
+  } by {
+    if @least_score is some(least) and best is some(plan) {
+      floor_is_over_plan(plan, rival, least, @reward, band_count)
+    }
+  }
+
   least = @least_score else return true
   best is some(plan) and plan.estimate.high < least + i128(@reward) * band_count
 }
@@ -47,27 +104,58 @@ data Ending { last: Tally, score: i128 }
 data Pass { trend: Trend, reward: Size, endings: List<List<Ending>> }
 
 fn Pass.next_endings(self, groups: [Tally], limits: Limits) -> List<Ending> {
+  spec end = @endings.size
+
+  proved require limits.min_rows >= 1 and row_count(groups) <= Size.largest()
+  proved require 1 <= end <= groups.size and @misses_nothing(groups, limits)
+
+  claim are_in_range(result, groups, end) and are_in_order(result, limits, @trend)
+  claim match_all(result, groups, end, limits, @trend, @reward, 0)
+
   var found = List<Ending>(), last = Tally {}
+  proof nothing_starts_at_end(found, groups, end, limits, @trend, @reward)
   for start in reverse 0..@endings.size {
+    invariant last.rows == row_count(groups[start..end])
+    invariant last.events == event_count(groups[start..end])
+    invariant are_in_range(found, groups, end)
+    invariant match_all(found, groups, end, limits, @trend, @reward, start)
+
     group = groups[start]
     last = Tally { rows: last.rows + group.rows, events: last.events + group.events }
-    if not limits.allows_band(last) { continue }
-
-    before = if start == 0 {
-      0
-    } else {
-      least_before(last, @endings[start], limits, @trend) else continue
+    spec span = Span { start, end, tally: last }
+    if not limits.allows_band(last) {
+      proof refused_band_is_no_loss(found, self, groups, span, limits)
+      continue
     }
 
-    found.push(Ending { last, score: before + Estimate {}.with_band(last).low - @reward })
+    least: i128? = if start == 0 { 0 } else { least_before(last, @endings[start], limits, @trend) }
+    spec before = found
+    if least is some(score) {
+      found.push(Ending { last, score: score + Estimate {}.with_band(last).low - @reward })
+    }
+
+    proof one_more_start(before, found, self, least, groups, span, limits)
   }
 
+  spec all = found
   found.sort_with((a, b) => a.score < b.score)
-  if limits.only_compares_rates() { roomiest(found, @trend) } else { found }
+  if limits.only_compares_rates() { found = roomiest(found, @trend) }
+  proof thinning_is_no_loss(all, found, self, groups, limits)
+  found
 }
 
 // Returns the least score of the endings that the band may follow.
 fn least_before(band: Tally, endings: [Ending], limits: Limits, trend: Trend) -> i128? {
+  proved require band.rows > 0 and every ending in endings { ending.last.rows > 0 }
+  proved require are_in_order(endings, limits, trend)
+
+  claim if result is some(score) {
+    any ending in endings { ending.score == score }
+  }
+
+  claim is_least_before(result, band, endings, limits, trend)
+
+  proof usable_endings_come_last(band, endings, limits, trend)
   first = if limits.only_compares_rates() {
     endings.partition_point(ending => not earns_a_cut(ending.last, band, limits, trend))
   } else {
@@ -78,6 +166,10 @@ fn least_before(band: Tally, endings: [Ending], limits: Limits, trend: Trend) ->
 }
 
 fn earns_a_cut(lower: Tally, upper: Tally, limits: Limits, trend: Trend) -> Bool {
+  proved require lower.rows > 0 and upper.rows > 0
+
+  claim result == may_earn_a_cut(lower, upper, limits, trend)
+
   trend.allows(lower, upper)
     and limits.allows_neighbors(lower, upper)
     and not limits.is_needless_split(lower, upper)
@@ -85,8 +177,26 @@ fn earns_a_cut(lower: Tally, upper: Tally, limits: Limits, trend: Trend) -> Bool
 
 // Keeps the endings that leave more room than all those before them.
 fn roomiest(endings: [Ending], trend: Trend) -> List<Ending> {
+  proved require scores_rise(endings) and every ending in endings { ending.last.rows > 0 }
+
+  claim scores_rise(result) and room_grows(result, trend)
+  claim every ending in result { endings.has(ending) }
+  claim every ending in endings {
+    any kept in result {
+      kept.score <= ending.score and is_as_roomy(kept.last, ending.last, trend)
+    }
+  }
+
   var kept = List<Ending>()
-  for ending in endings {
+  for at, ending in endings {
+    invariant scores_rise(kept) and room_grows(kept, trend)
+    invariant every one in kept { endings[..at].has(one) }
+    invariant every seen in endings[..at] {
+      any one in kept {
+        one.score <= seen.score and is_as_roomy(one.last, seen.last, trend)
+      }
+    }
+
     if kept.last() is some(last) and leaves_room_of(last.last, ending.last, trend) { continue }
     kept.push(ending)
   }
@@ -96,5 +206,11 @@ fn roomiest(endings: [Ending], trend: Trend) -> List<Ending> {
 
 // Of two bands with the same rate, a split after the larger is less likely to be needless.
 fn leaves_room_of(band: Tally, other: Tally, trend: Trend) -> Bool {
+  proved require band.rows > 0 and other.rows > 0
+
+  claim result == is_as_roomy(band, other, trend)
+
+  proof levels_follow_trend(band, other, trend)
+  proof levels_follow_trend(other, band, trend)
   if band.has_same_rate(other) { band.rows >= other.rows } else { trend.allows(band, other) }
 }

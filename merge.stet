@@ -14,11 +14,11 @@ part proofs/merge
 
 import ./contrast { any_bands_reach_zero }
 import ./errors { joining_keeps_error, squared_error }
-import ./floor { Floor }
+import ./floor { Floor, is_rival }
 import ./limits { Limits, Trend }
 import ./plan {
-  Plan, Span, can_be_one_band, error_of, has_room_of, is_allowed, is_best, is_better, is_merging,
-  last_band, last_level, level, levels_follow_trend, room_is_enough, rows_in,
+  Plan, Span, can_be_one_band, error_of, has_room_of, is_allowed, is_best, is_better, is_lean,
+  is_merging, last_band, last_level, level, levels_follow_trend, room_is_enough, rows_in,
 }
 import ./tally { Tally, event_count, row_count }
 
@@ -55,7 +55,10 @@ pub fn best_plan(groups: [Tally], limits: Limits) -> Plan? {
   (up, down) = (Floor(groups, limits, :rising), Floor(groups, limits, :falling))
   (lower, higher) = if down.is_below(up) { (down, up) } else { (up, down) }
   first = best_with_trend(groups, limits, lower.trend, lower)
-  if higher.rules_out(1, first) { return first }
+  if higher.rules_out(1, first) {
+    proof needless_splits_can_go(max(limits.max_bands, 0), groups, limits, higher.trend)
+    return first
+  }
 
   second = best_with_trend(groups, limits, higher.trend, higher)
   (rising, falling) = if lower.trend == :rising { (first, second) } else { (second, first) }
@@ -64,6 +67,7 @@ pub fn best_plan(groups: [Tally], limits: Limits) -> Plan? {
 
 fn best_with_trend(groups: [Tally], limits: Limits, trend: Trend, floor: Floor) -> Plan? {
   require limits.min_rows >= 1
+  proved require floor.trend == trend and floor.holds(groups, limits)
   proved require row_count(groups) <= Size.largest()
 
   claim if result is some(plan) { plan.is_complete(groups, limits) and plan.trend == trend }
@@ -96,7 +100,11 @@ fn best_with_trend(groups: [Tally], limits: Limits, trend: Trend, floor: Floor) 
     round = next
     proof last_plan_is_best(round, groups, limits)
     if round.frontiers[groups.size].last() is some(plan) and plan.beats(best) { best = plan }
-    if floor.rules_out(round.band_count + 1, best) { return best }
+    prove is_unbeaten(best, groups, limits, trend, round.band_count)
+    if floor.rules_out(round.band_count + 1, best) {
+      proof needless_splits_can_go(max(limits.max_bands, 0), groups, limits, trend)
+      return best
+    }
   }
 
   prove every rival: List<Span> {

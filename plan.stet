@@ -52,6 +52,13 @@ pub spec fn is_merging(
     }
 }
 
+// Says that no split between the bands is needless.
+pub spec fn is_lean(spans: [Span], limits: Limits) -> Bool {
+  every at in 1..spans.size {
+    not limits.is_needless_split(spans[at - 1].tally, spans[at].tally)
+  }
+}
+
 // Says that the groups would meet the limits as a single band.
 pub spec fn can_be_one_band(groups: [Tally], limits: Limits) -> Bool {
   (rows, events) = (row_count(groups), event_count(groups))

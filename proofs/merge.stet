@@ -336,21 +336,28 @@ proof fn bands_need_groups(spans: [Span], groups: [Tally], limits: Limits, trend
   prove every at in 0..spans.size { spans[at].end > at }
 }
 
-// If two neighbors with the same rate could be joined, that would give as low an error in fewer
-// bands.
-pub proof fn best_has_no_needless_split(plan: Plan, at: Int, groups: [Tally], limits: Limits) {
-  require is_best(plan, groups, limits), plan.is_complete(groups, limits)
-  require limits.trend is none or limits.trend == plan.trend
-  require 1 <= at < plan.spans.size, plan.spans[at - 1].tally.has_same_rate(plan.spans[at].tally)
+// Joining the two bands at a needless split gives the same error in fewer bands.
+proof fn needless_split_can_go(
+  spans: [Span],
+  at: Int,
+  groups: [Tally],
+  limits: Limits,
+  trend: Trend,
+) {
+  require is_merging(spans, groups, groups.size, limits, trend), limits.min_rows >= 1
+  require row_count(groups) <= Size.largest(), 1 <= at < spans.size <= Size.max_items()
+  require limits.is_needless_split(spans[at - 1].tally, spans[at].tally)
 
-  claim limits.max_rows is some(most)
-    and plan.spans[at - 1].tally.rows + plan.spans[at].tally.rows > most
+  claim any rival: List<Span> {
+    is_merging(rival, groups, groups.size, limits, trend)
+      and rival.size == spans.size - 1
+      and error_of(rival) == error_of(spans)
+  }
 
-  spans = plan.spans
   lower = spans[at - 1]
   upper = spans[at]
   prove spans == spans[..at - 1] + [lower, upper] + spans[at + 1..]
-  prove lower.tally.rows + upper.tally.rows <= rows_in(spans)
+  prove lower.tally.rows + upper.tally.rows == row_count(groups[lower.start..upper.end])
   tally = Tally {
     rows: lower.tally.rows + upper.tally.rows,
     events: lower.tally.events + upper.tally.events,
@@ -359,7 +366,7 @@ pub proof fn best_has_no_needless_split(plan: Plan, at: Int, groups: [Tally], li
   joined = Span { start: lower.start, end: upper.end, tally }
   rival = spans[..at - 1] + [joined] + spans[at + 1..]
   joining_keeps_error(lower.tally, upper.tally, tally)
-  prove is_better(rival, spans)
+  prove error_of(rival) == error_of(spans) and rival.size == spans.size - 1
   prove joined.adds_up(groups)
 
   // Neighbors with the same rate show that no limit asks for a difference.
@@ -369,17 +376,60 @@ pub proof fn best_has_no_needless_split(plan: Plan, at: Int, groups: [Tally], li
     any_bands_reach_zero(spans[at - 2].tally, tally, limits.min_gap)
     any_bands_reach_zero(spans[at - 2].tally, tally, limits.min_chi_square)
     prove limits.are_met_between(spans[at - 2].tally, tally)
-    levels_follow_trend(spans[at - 2].tally, lower.tally, plan.trend)
-    levels_follow_trend(spans[at - 2].tally, tally, plan.trend)
+    levels_follow_trend(spans[at - 2].tally, lower.tally, trend)
+    levels_follow_trend(spans[at - 2].tally, tally, trend)
   }
 
   if at + 1 < spans.size {
     any_bands_reach_zero(tally, spans[at + 1].tally, limits.min_gap)
     any_bands_reach_zero(tally, spans[at + 1].tally, limits.min_chi_square)
     prove limits.are_met_between(tally, spans[at + 1].tally)
-    levels_follow_trend(upper.tally, spans[at + 1].tally, plan.trend)
-    levels_follow_trend(tally, spans[at + 1].tally, plan.trend)
+    levels_follow_trend(upper.tally, spans[at + 1].tally, trend)
+    levels_follow_trend(tally, spans[at + 1].tally, trend)
   }
 
-  prove if limits.allows_size(tally.rows) { is_allowed(rival, groups, limits, plan.trend) }
+  prove is_merging(rival, groups, groups.size, limits, trend)
+}
+
+pub proof fn best_has_no_needless_split(plan: Plan, at: Int, groups: [Tally], limits: Limits) {
+  require is_best(plan, groups, limits), plan.is_complete(groups, limits)
+  require limits.trend is none or limits.trend == plan.trend, limits.min_rows >= 1
+  require 1 <= at < plan.spans.size, plan.spans[at - 1].tally.has_same_rate(plan.spans[at].tally)
+
+  claim limits.max_rows is some(most)
+    and plan.spans[at - 1].tally.rows + plan.spans[at].tally.rows > most
+
+  if limits.is_needless_split(plan.spans[at - 1].tally, plan.spans[at].tally) {
+    needless_split_can_go(plan.spans, at, groups, limits, plan.trend)
+  }
+}
+
+spec fn has_lean_rival(spans: [Span], groups: [Tally], limits: Limits, trend: Trend) -> Bool {
+  any lean: List<Span> {
+    is_rival(lean, groups, groups.size, limits, trend)
+      and lean.size <= spans.size
+      and error_of(lean) == error_of(spans)
+  }
+}
+
+proof fn needless_splits_can_go(most: Int, groups: [Tally], limits: Limits, trend: Trend) {
+  require limits.min_rows >= 1, row_count(groups) <= Size.largest(), most >= 0
+
+  claim every spans: List<Span> {
+    if is_merging(spans, groups, groups.size, limits, trend) and 1 <= spans.size <= most {
+      has_lean_rival(spans, groups, limits, trend)
+    }
+  } by {
+    needless_splits_can_go(most - 1, groups, limits, trend)
+    needless = range_list(1, spans.size)
+      .first_where(at => limits.is_needless_split(spans[at - 1].tally, spans[at].tally))
+    if needless is some(at) {
+      needless_split_can_go(spans, at, groups, limits, trend)
+      prove has_lean_rival(spans, groups, limits, trend)
+    } else {
+      prove every at in 1..spans.size { range_list(1, spans.size)[at - 1] == at }
+      prove is_lean(spans, limits)
+      prove is_rival(spans, groups, groups.size, limits, trend)
+    }
+  }
 }

@@ -65,7 +65,7 @@ proof fn rounding_loses_no_choice(
 
 proof fn every_split_is_needed(found: Banding, plan: Plan, groups: [Tally], limits: Limits) {
   require is_best(plan, groups, limits), plan.is_complete(groups, limits), comes_from(found, plan)
-  require limits.trend is none or limits.trend == plan.trend
+  require limits.trend is none or limits.trend == plan.trend, limits.min_rows >= 1
 
   claim found.has_no_needless_split(limits)
 

@@ -1,0 +1,343 @@
+// Shows that each merging with no needless split has an ending that scores as low, and leaves as
+// much room.
+
+part of floor
+
+spec fn may_earn_a_cut(lower: Tally, upper: Tally, limits: Limits, trend: Trend) -> Bool {
+  opaque
+
+  may_follow(lower, upper, limits, trend) and not limits.is_needless_split(lower, upper)
+}
+
+spec fn is_as_roomy(band: Tally, other: Tally, trend: Trend) -> Bool {
+  level(band, trend) < level(other, trend)
+    or (level(band, trend) == level(other, trend) and band.rows >= other.rows)
+}
+
+// Says that any band that may follow `other` may follow `band` too.
+spec fn can_stand_for(band: Tally, other: Tally, limits: Limits, trend: Trend) -> Bool {
+  if limits.only_compares_rates() { is_as_roomy(band, other, trend) } else { band == other }
+}
+
+proof fn stand_in_is_enough(band: Tally, other: Tally, next: Tally, limits: Limits, trend: Trend) {
+  require band.rows > 0, other.rows > 0, next.rows > 0, can_stand_for(band, other, limits, trend)
+
+  claim if may_earn_a_cut(other, next, limits, trend) { may_earn_a_cut(band, next, limits, trend) }
+
+  room_is_enough(band, other, next, limits, trend)
+  levels_follow_trend(band, next, trend)
+  levels_follow_trend(next, band, trend)
+  levels_follow_trend(other, next, trend)
+  levels_follow_trend(next, other, trend)
+}
+
+spec fn scores_rise(endings: [Ending]) -> Bool {
+  every j in 0..endings.size {
+    every i in 0..j { endings[i].score <= endings[j].score }
+  }
+}
+
+spec fn room_grows(endings: [Ending], trend: Trend) -> Bool {
+  every j in 0..endings.size {
+    every i in 0..j { is_as_roomy(endings[j].last, endings[i].last, trend) }
+  }
+}
+
+spec fn are_in_order(endings: [Ending], limits: Limits, trend: Trend) -> Bool {
+  scores_rise(endings) and if limits.only_compares_rates() { room_grows(endings, trend) }
+}
+
+// These bounds keep a score from overflowing.
+spec fn are_in_range(endings: [Ending], groups: [Tally], end: Int) -> Bool {
+  0 <= end <= groups.size and every ending in endings {
+    ending.last.rows > 0
+      and -Size.largest() * end <= ending.score <= ((1 << 64) + 1) * row_count(groups[..end])
+  }
+}
+
+spec fn has_match(
+  endings: [Ending],
+  rival: [Span],
+  limits: Limits,
+  trend: Trend,
+  reward: Int,
+) -> Bool {
+  any ending in endings {
+    scores_at_least(rival, ending.score, reward)
+      and can_stand_for(ending.last, last_band(rival), limits, trend)
+  }
+}
+
+// Says that the endings match every rival for `groups[..end]` whose last band starts at `first` or
+// later.
+spec fn match_all(
+  endings: [Ending],
+  groups: [Tally],
+  end: Int,
+  limits: Limits,
+  trend: Trend,
+  reward: Int,
+  first: Int,
+) -> Bool {
+  opaque
+
+  every rival: List<Span> {
+    if is_rival(rival, groups, end, limits, trend) and rival[rival.size - 1].start >= first {
+      has_match(endings, rival, limits, trend, reward)
+    }
+  }
+}
+
+spec fn Pass.misses_nothing(self, groups: [Tally], limits: Limits) -> Bool {
+  every end, endings in @endings {
+    are_in_range(endings, groups, end)
+      and are_in_order(endings, limits, @trend)
+      and match_all(endings, groups, end, limits, @trend, @reward, 0)
+  }
+}
+
+// No band is empty, so none starts at `end`.
+proof fn nothing_starts_at_end(
+  endings: [Ending],
+  groups: [Tally],
+  end: Int,
+  limits: Limits,
+  trend: Trend,
+  reward: Int,
+) {
+  claim match_all(endings, groups, end, limits, trend, reward, end)
+}
+
+spec fn is_least_before(
+  least: i128?,
+  band: Tally,
+  endings: [Ending],
+  limits: Limits,
+  trend: Trend,
+) -> Bool {
+  every ending in endings {
+    if may_earn_a_cut(ending.last, band, limits, trend) {
+      least is some(score) and score <= ending.score
+    }
+  }
+}
+
+proof fn usable_endings_come_last(band: Tally, endings: [Ending], limits: Limits, trend: Trend) {
+  require band.rows > 0, are_in_order(endings, limits, trend)
+  require every ending in endings { ending.last.rows > 0 }
+
+  claim every j in 0..endings.size {
+    every i in 0..j {
+      if limits.only_compares_rates() and may_earn_a_cut(endings[i].last, band, limits, trend) {
+        may_earn_a_cut(endings[j].last, band, limits, trend)
+      }
+    }
+  } by {
+    stand_in_is_enough(endings[j].last, endings[i].last, band, limits, trend)
+  }
+}
+
+proof fn lower_score_holds(spans: [Span], score: Int, lower: Int, reward: Int) {
+  require lower <= score, scores_at_least(spans, score, reward)
+
+  claim scores_at_least(spans, lower, reward)
+
+  mul_monotonic(lower + reward * spans.size, score + reward * spans.size, exact_one())
+}
+
+proof fn score_grows(spans: [Span], before: Int, after: Int, reward: Int) {
+  require spans.size >= 1, is_at_most(after + reward - before, squared_error(last_band(spans)))
+  require if spans.size == 1 {
+    before == 0
+  } else {
+    scores_at_least(spans[..spans.size - 1], before, reward)
+  }
+
+  claim scores_at_least(spans, after, reward)
+
+  prove error_of(spans) == error_of(spans[..spans.size - 1]) + squared_error(last_band(spans))
+}
+
+// No merging ends with a band that the limits refuse.
+proof fn refused_band_is_no_loss(
+  endings: [Ending],
+  pass: Pass,
+  groups: [Tally],
+  span: Span,
+  limits: Limits,
+) {
+  require span.adds_up(groups), not limits.allows_band(span.tally)
+  require match_all(endings, groups, span.end, limits, pass.trend, pass.reward, span.start + 1)
+
+  claim match_all(endings, groups, span.end, limits, pass.trend, pass.reward, span.start)
+}
+
+// A rival of several bands begins with one that an earlier ending matches. The rival's last band
+// may follow that ending too.
+proof fn least_before_is_enough(
+  earlier: [Ending],
+  least: i128?,
+  rival: [Span],
+  pass: Pass,
+  groups: [Tally],
+  end: Int,
+  limits: Limits,
+) {
+  require 2 <= rival.size <= Size.max_items(), limits.min_rows >= 1
+  require is_rival(rival, groups, end, limits, pass.trend)
+  require every ending in earlier { ending.last.rows > 0 }
+  require match_all(
+    earlier,
+    groups,
+    rival[rival.size - 1].start,
+    limits,
+    pass.trend,
+    pass.reward,
+    0,
+  )
+  require is_least_before(least, last_band(rival), earlier, limits, pass.trend)
+
+  claim least is some(score) and scores_at_least(rival[..rival.size - 1], score, pass.reward)
+
+  start = rival[..rival.size - 1]
+  prove is_rival(start, groups, rival[rival.size - 1].start, limits, pass.trend)
+  prove has_match(earlier, start, limits, pass.trend, pass.reward)
+  at = earlier.find_where(ending => {
+    scores_at_least(start, ending.score, pass.reward)
+      and can_stand_for(ending.last, last_band(start), limits, pass.trend)
+  }) else return
+
+  prove may_earn_a_cut(last_band(start), last_band(rival), limits, pass.trend)
+  stand_in_is_enough(earlier[at].last, last_band(start), last_band(rival), limits, pass.trend)
+  if least is some(score) {
+    lower_score_holds(start, earlier[at].score, score, pass.reward)
+  }
+}
+
+proof fn one_more_start(
+  before: [Ending],
+  after: [Ending],
+  pass: Pass,
+  least: i128?,
+  groups: [Tally],
+  span: Span,
+  limits: Limits,
+) {
+  require pass.misses_nothing(groups, limits), span.start < pass.endings.size
+  require span.adds_up(groups), limits.min_rows >= 1
+  require if span.start == 0 {
+    least == 0
+  } else {
+    is_least_before(least, span.tally, pass.endings[span.start], limits, pass.trend)
+  }
+
+  require match_all(before, groups, span.end, limits, pass.trend, pass.reward, span.start + 1)
+  require before.is_prefix_of(after)
+  require if least is some(score) {
+    after.size > 0
+      and after[after.size - 1].last == span.tally
+      and is_at_most(after[after.size - 1].score + pass.reward - score, squared_error(span.tally))
+  }
+
+  claim match_all(after, groups, span.end, limits, pass.trend, pass.reward, span.start)
+
+  prove every rival: List<Span> {
+    if is_rival(rival, groups, span.end, limits, pass.trend)
+        and rival[rival.size - 1].start >= span.start {
+      has_match(after, rival, limits, pass.trend, pass.reward)
+    }
+  } by {
+    if rival[rival.size - 1].start == span.start {
+      prove last_band(rival) == span.tally
+      prove (rival.size == 1) == (span.start == 0)
+      if rival.size > 1 {
+        least_before_is_enough(
+          pass.endings[span.start],
+          least,
+          rival,
+          pass,
+          groups,
+          span.end,
+          limits,
+        )
+      }
+
+      if least is some(score) {
+        score_grows(rival, score, after[after.size - 1].score, pass.reward)
+      }
+    }
+  }
+}
+
+proof fn lower_scores_hold(spans: [Span], reward: Int) {
+  claim every score: i128 {
+    every lower: i128 {
+      if lower <= score and scores_at_least(spans, score, reward) {
+        scores_at_least(spans, lower, reward)
+      }
+    }
+  } by {
+    lower_score_holds(spans, score, lower, reward)
+  }
+}
+
+proof fn thinning_is_no_loss(
+  all: [Ending],
+  kept: [Ending],
+  pass: Pass,
+  groups: [Tally],
+  limits: Limits,
+) {
+  spec end = pass.endings.size
+
+  require match_all(all, groups, end, limits, pass.trend, pass.reward, 0)
+  require every ending in all {
+    any one in kept {
+      one.score <= ending.score and can_stand_for(one.last, ending.last, limits, pass.trend)
+    }
+  }
+
+  claim match_all(kept, groups, end, limits, pass.trend, pass.reward, 0)
+
+  prove every rival: List<Span> {
+    if has_match(all, rival, limits, pass.trend, pass.reward) {
+      has_match(kept, rival, limits, pass.trend, pass.reward)
+    }
+  } by {
+    lower_scores_hold(rival, pass.reward)
+  }
+}
+
+proof fn first_ending_is_floor(pass: Pass, floor: Floor, groups: [Tally], limits: Limits) {
+  require pass.misses_nothing(groups, limits), pass.endings.size == groups.size + 1
+  require floor.trend == pass.trend, floor.reward == pass.reward
+  require if pass.endings[groups.size].size > 0 {
+    floor.least_score == pass.endings[groups.size][0].score
+  }
+
+  claim floor.holds(groups, limits)
+
+  prove every rival: List<Span> {
+    if is_rival(rival, groups, groups.size, limits, floor.trend) { floor.is_under(rival) }
+  } by {
+    prove has_match(pass.endings[groups.size], rival, limits, pass.trend, pass.reward)
+    lower_scores_hold(rival, pass.reward)
+  }
+}
+
+proof fn zero_is_a_floor() {
+  claim every spans: List<Span> { scores_at_least(spans, 0, 0) } by {
+    prove every span in spans { squared_error(span.tally) >= 0 }
+    prove error_of(spans) >= 0
+  }
+}
+
+proof fn floor_is_over_plan(plan: Plan, rival: [Span], least: Int, reward: Size, band_count: Int) {
+  require scores_at_least(rival, least, reward), rival.size >= band_count
+  require plan.estimate.high < least + reward * band_count
+
+  claim error_of(plan.spans) < error_of(rival)
+
+  mul_monotonic(band_count, rival.size, reward)
+  mul_monotonic(plan.estimate.high + 1, least + reward * rival.size, exact_one())
+}
