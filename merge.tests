@@ -59,6 +59,16 @@ test "a gain that's too small for fixed point still earns a band" {
   expect ends(tallies([(rows + 1, 1), (rows, 1)], 1), any_size) == [1, 2]
 }
 
+test "the floor hides neither a tiny gain nor a tie between the trends" {
+  limits = Limits { min_rows: 1, max_bands: 1_000 }
+  rows = 1 << 50
+  expect ends(tallies([(rows, rows - 1), (rows + 1, rows)], 1), limits) == [1, 2]
+
+  scale = each(1, 7, 1 << 49)
+  expect ends(tallies([(3, 2), (3, 0), (5, 4), (1, 0)], scale), limits) == [2, 4]
+  expect ends(tallies([(10, 10), (20, 0), (60, 40)], scale), limits) == [2, 3]
+}
+
 test "a worse start is kept if it leaves room for the next band" {
   // The best two bands for the first three groups end on a rate of 0.9, which 0.7 can't follow.
   expect ends(tens([0, 3, 9]), Limits { min_rows: 1, max_bands: 2 }) == [2, 3]
@@ -150,6 +160,14 @@ test "no other way to cut the groups is better" (seed: u64, trend: Trend?) {
     max_rows: Int? = if rng.below(2) == 0 { none } else { min_rows + rng.below(10) }
     limits = Limits { min_rows, max_rows, max_bands: 1 + rng.below(6), trend }
     expect_the_best(groups, limits)
+    expect_the_best(groups, Limits { ..limits, max_bands: 1_000 })
+    expect_the_best(groups, Limits {
+      ..limits,
+      max_bands: 1_000,
+      min_gap: 500 * rng.below(4),
+      min_chi_square: rng.below(3),
+    })
+
     expect_the_best(groups, Limits { ..limits, min_events: rng.below(3) })
     expect_the_best(groups, Limits {
       ..limits,
