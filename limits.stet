@@ -69,7 +69,8 @@ pub spec fn Limits.are_met_between(self, a: Tally, b: Tally) -> Bool {
     and chi_square_reaches(a.rows, a.events, b.rows, b.events, @min_chi_square)
 }
 
-pub fn Limits.allows_neighbors(self, a: Tally, b: Tally) -> Bool {
+// This is in the innermost loops, where a call would add a tenth to the time.
+pub inline fn Limits.allows_neighbors(self, a: Tally, b: Tally) -> Bool {
   proved require a.rows > 0 and b.rows > 0
 
   claim result == @are_met_between(a, b)
