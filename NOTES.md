@@ -20,6 +20,8 @@
 14. With a `CutStep`, every cut point is exactly a whole multiple of it: the highest value of the band below, rounded up. None is infinite, -0, or further than 10^15 from zero.
 15. A fit without a `CutStep` gives just what it gave before there was one, as quickly.
 16. A null is never read as a cut point or a count, and what the library stored always opens.
+17. If the best bands would be few with no limit on their number, a large `MaxBands` gives them within the default `MaxMemory`, in a few times what the default takes. README.md names any kind of column that costs more.
+18. Work that's skipped to save time or memory never changes a banding, even among ties.
 
 ## Other rules
 - The limits and the trend apply only to ordinary bands. Band 0 is always reported, even if it's empty.
