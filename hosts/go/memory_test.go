@@ -59,6 +59,22 @@ func mostlyNoWait() (column []float64, outcomes []bool) {
 	return column, outcomes
 }
 
+func TestAColumnOfMostlyZerosKeepsToTwentyFourBytesARow(t *testing.T) {
+	const rows = 8_400_000
+	column, outcomes := make([]float64, rows), make([]bool, rows)
+	for row := range rows {
+		if row%10 == 0 {
+			column[row] = float64(row % 997)
+		}
+		outcomes[row] = row%7 == 0
+	}
+	for _, most := range []int{0, 24*rows + 8_400_000} {
+		banding, err := Fit(column, outcomes, Limits{MinRows: 500, MaxMemory: most})
+		expectError(t, err, nil)
+		expectEqual(t, banding.Cuts, Cuts{152, 833, 935, 986})
+	}
+}
+
 func TestAFitThatStoppedForMemoryCanBeTriedAgain(t *testing.T) {
 	column, outcomes := mostlyNoWait()
 	before := slices.Clone(column)
