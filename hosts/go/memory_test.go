@@ -75,6 +75,53 @@ func TestAColumnOfMostlyZerosKeepsToTwentyFourBytesARow(t *testing.T) {
 	}
 }
 
+// expectEnoughMemory fits within the MaxMemory that README.md says is enough.
+func expectEnoughMemory(t *testing.T, column []float64, outcomes []bool, limits Limits) {
+	t.Helper()
+	limits.MaxMemory = 24*len(column) + 100*limits.FineGroups*limits.FineGroups*limits.MaxBands + 1_000_000
+	if _, err := Fit(column, outcomes, limits); err != nil {
+		t.Errorf("with %d rows and %+v: %v", len(column), limits, err)
+	}
+}
+
+// What a sort takes depends on the values, and a list that grows has most to spare just past a
+// power of two.
+func TestTheMemoryInTheReadmeIsEnoughForAnyColumn(t *testing.T) {
+	random := rand.New(rand.NewPCG(17, 18))
+	draws := []func() float64{
+		random.Float64,
+		func() float64 { return 0 },
+		func() float64 { return float64(random.IntN(1_000)) },
+		func() float64 { return 1e9 + 100*random.NormFloat64() },
+		func() float64 { return math.Float64frombits(random.Uint64()) },
+		func() float64 { return math.Float64frombits(random.Uint64() >> random.IntN(64)) },
+	}
+	for range 100 {
+		rows := 1<<[]int{random.IntN(20), 20}[random.IntN(2)] + random.IntN(2_000)
+		usual, unusual := draws[random.IntN(len(draws))], draws[random.IntN(len(draws))]
+		oneIn := 1 << random.IntN(12)
+		column, outcomes := make([]float64, rows), make([]bool, rows)
+		for row := range column {
+			column[row], outcomes[row] = usual(), random.IntN(2) == 0
+			if random.IntN(oneIn) == 0 {
+				column[row] = unusual()
+			}
+		}
+		expectEnoughMemory(t, column, outcomes, Limits{MinRows: 1, FineGroups: 20, MaxBands: 5, CutStep: random.IntN(2)})
+	}
+}
+
+func TestTheMemoryInTheReadmeIsEnoughForAnyMerging(t *testing.T) {
+	random := rand.New(rand.NewPCG(19, 20))
+	for bands := 1; bands <= 36; bands++ {
+		groups := 120 + random.IntN(120)
+		column, outcomes := slope(groups)
+		for least := range 2 {
+			expectEnoughMemory(t, column, outcomes, Limits{MinRows: 1, FineGroups: groups, MaxBands: bands, MinChiSquare: least})
+		}
+	}
+}
+
 func TestAFitThatStoppedForMemoryCanBeTriedAgain(t *testing.T) {
 	column, outcomes := mostlyNoWait()
 	before := slices.Clone(column)
