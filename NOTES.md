@@ -22,6 +22,7 @@
 16. A null is never read as a cut point or a count, and what the library stored always opens.
 17. If the best bands would be few with no limit on their number, a large `MaxBands` gives them within the default `MaxMemory`, in a few times what the default takes. README.md names any kind of column that costs more.
 18. Work that's skipped to save time or memory never changes a banding, even among ties.
+19. A `MaxMemory` that's worked out from README.md is enough for every column.
 
 ## Other rules
 - The limits and the trend apply only to ordinary bands. Band 0 is always reported, even if it's empty.

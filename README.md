@@ -95,7 +95,7 @@ With a `CutStep`, no cut point is infinite, or further than 10^15 from zero. Val
 
 **A tight `MaxRows` can be refused although some bands would meet it.** Bands only end where fine groups do, and a fit doesn't try finer groups before it returns `ErrNoBandsFit`. For example, 3,000 distinct values make 100 groups of 30 rows, which can't be merged into three bands of 990 to 1,010. Raise `FineGroups`, here to 300, or else loosen `MaxRows` or `MaxBands`. More groups won't help if one value alone has more than `MaxRows` rows. Nor will they if the values that round to one multiple of `CutStep` do, so then lower the step.
 
-**A fit that needs more than `MaxMemory` stops** with `ErrMemoryLimit`, which `errors.Is` also matches to `ErrStopped`. Your column is as it was, and the memory is given back, though glibc may keep up to 64 MiB a thread for later use. Lower `FineGroups` or `MaxBands`, or raise `MaxMemory`. A fit never settles for coarser bands to save memory. The limit is for one fit, so fits that run at once may each take that much. It's set by the Go package, and the Stet calls have no such limit.
+**A fit that needs more than `MaxMemory` stops** with `ErrMemoryLimit`, which `errors.Is` also matches to `ErrStopped`. Your column is as it was, and the memory is given back, though glibc may keep up to 64 MiB a thread for later use. Lower `FineGroups` or `MaxBands`, or raise `MaxMemory`. For any column, it's enough to allow 24 × rows + 100 × `FineGroups`² × `MaxBands` + 1,000,000 bytes, which by default is 24 a row and 6 MB. A fit never settles for coarser bands to save memory. The limit is for one fit, so fits that run at once may each take that much. It's set by the Go package, and the Stet calls have no such limit.
 
 ## How it works
 The values are first split into fine groups (groups.stet). The *even share* is the number of rows that have a value, divided by `FineGroups` and rounded up. A value with more than twice that many rows, such as no wait at all, is *common*, and has a group of its own. The other values are spread evenly over the remaining groups. Their share is their own number of rows, divided by `FineGroups` less two for each common value, and rounded up.
@@ -104,7 +104,7 @@ With a `CutStep`, the groups are formed in the same way from the rounded values 
 
 Dynamic programming merges neighbors into the bands that predict the outcomes with the least squared error, within the limits (merge.stet). Errors are compared exactly, so rounding never settles a tie (errors.stet), and so are gaps and chi-squares (contrast.stet). Drift is the population stability index over all the bands, which compares only how the rows are spread, and not their outcomes (stability.stet). riskbands.stet has the calls and their claims, and proofs/ has the lemmas.
 
-On one core, ten million rows take about 0.3 s to fit, and a hundred million take 4 s to fit and recode. A fit uses about 16 bytes a row beside the column, and reserves up to 24, which is what `MaxMemory` counts. With a `CutStep`, it takes about the same time and memory. Merging grows with the square of `FineGroups`: it takes a few milliseconds by default, about 2 s and up to 1 GB for 1,000 groups and 20 bands, and 3 GB or so for 5,000 groups and 5 bands. That last is over the default limit. Time and memory also grow with the number of bands.
+On one core, ten million rows take about 0.3 s to fit, and a hundred million take 4 s to fit and recode. A fit uses about 16 bytes a row beside the column, and reserves up to 24, which is what `MaxMemory` counts. Merging needs its own memory on top of that. With a `CutStep`, it takes about the same time and memory. Merging grows with the square of `FineGroups`: it takes a few milliseconds by default, about 2 s and up to 1 GB for 1,000 groups and 20 bands, and 3 GB or so for 5,000 groups and 5 bands. That last is over the default limit. Time and memory also grow with the number of bands.
 
 **A large `MaxBands` costs little if the best bands are few.** If it's over 10, a fit first works out how low each trend's error could go with any number of bands, and stops when it gets there (floor.stet). It then costs about what it would with `MaxBands` set to the number that it finds, for either trend and with any limits on noise. Up to 10, it takes at most a few times as long as the default. Two kinds of column still cost more:
 - One whose best bands would be many with no limit on their number. A smooth slope over 1,000 groups has use for hundreds, which gets `ErrMemoryLimit` by default, so set `MaxBands` to what you could use. That also goes for a fit in which a few bands only win because `MaxBands` holds back the other trend.
@@ -152,6 +152,7 @@ Where the proofs stop:
 - That the order of the rows makes no difference, and that a cut point of zero is never -0.
 - Just where the fine groups end, within the sizes that are proved.
 - That a large `MaxBands` costs little time if the best bands are few, and that the limits on noise add under a tenth of a second by default.
+- That the formula for `MaxMemory` gives enough.
 - That a fit keeps to `MaxMemory`, gives the same answer under any limit that's enough, and otherwise leaves the column as it was and gives its memory back. Telling that stop from the system's refusal of memory has only been tried by hand.
 - All the Go code, including calls from many goroutines at once and a column of ten million rows.
 

@@ -4,7 +4,7 @@
 part proofs/groups
 
 import ./cuts { are_ascending }
-import ./rounding { Step, rounded_values }
+import ./rounding { Step, present_values, rounded_values }
 
 // Says that the column has no more than `most` distinct values, apart from missing ones.
 pub spec fn has_few_values(column: [F64], most: Int) -> Bool {
@@ -94,7 +94,7 @@ pub fn fine_cuts(column: [F64], max_groups: Int, step: Step? = none) -> List<F64
 
   var values = match step {
     some(size) => rounded_values(column, size)
-    none => column.filter(value => not value.is_nan())
+    none => present_values(column)
   }
 
   values.sort()

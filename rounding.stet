@@ -42,6 +42,20 @@ fn round_up(value: F64, step: Step) -> F64 {
   if multiple.abs() <= farthest_cut { F64(multiple) } else { out_of_range }
 }
 
+// Returns the values that aren't missing. A list that grew as it was filled could reserve twice the
+// memory, so this counts them first.
+pub fn present_values(column: [F64]) -> List<F64> {
+  claim identical(result, column.filter(value => not value.is_nan()))
+
+  var values = List<F64>()
+  values.reserve(column.count(value => not value.is_nan()))
+  for value in column {
+    if not value.is_nan() { values.push(value) }
+  }
+
+  values
+}
+
 // Returns the values that are present, each rounded up. No band can end at one that's too far below
 // zero, so that becomes the lowest of the others, whose band it has to share.
 pub fn rounded_values(column: [F64], step: Step) -> List<F64> {
@@ -72,7 +86,7 @@ pub fn rounded_values(column: [F64], step: Step) -> List<F64> {
     }
   }
 
-  var values = column.filter(value => not value.is_nan())
+  var values = present_values(column)
   for at, edit value in values {
     invariant every row in 0..at { identical(values[row], round_up(present[row], step)) }
     invariant every row in at..values.size { identical(values[row], present[row]) }
