@@ -106,7 +106,7 @@ Dynamic programming merges neighbors into the bands that predict the outcomes wi
 
 On one core, ten million rows take about 0.3 s to fit, and a hundred million take 4 s to fit and recode. A fit uses about 16 bytes a row beside the column, and reserves up to 24, which is what `MaxMemory` counts. Merging needs its own memory on top of that. With a `CutStep`, it takes about the same time and memory. Merging grows with the square of `FineGroups`: it takes a few milliseconds by default, about 2 s and up to 1 GB for 1,000 groups and 20 bands, and 3 GB or so for 5,000 groups and 5 bands. That last is over the default limit. Time and memory also grow with the number of bands.
 
-**A large `MaxBands` costs little if the best bands are few.** If it's over 10, a fit first works out how low each trend's error could go with any number of bands, and stops when it gets there (floor.stet). It then costs about what it would with `MaxBands` set to the number that it finds, for either trend and with any limits on noise. Up to 10, it takes at most a few times as long as the default. Two kinds of column still cost more:
+**A large `MaxBands` costs little if the best bands are few.** If it's over 7, a fit first works out how low each trend's error could go with any number of bands, and stops when it gets there (floor.stet). It then costs about what it would with `MaxBands` set to the number that it finds, for either trend and with any limits on noise. Up to 7, it takes at most a few times as long as the default. Two kinds of column still cost more:
 - One whose best bands would be many with no limit on their number. A smooth slope over 1,000 groups has use for hundreds, which gets `ErrMemoryLimit` by default, so set `MaxBands` to what you could use. That also goes for a fit in which a few bands only win because `MaxBands` holds back the other trend.
 - One in which many bands tie with the best few, or come within about 10^-19 per row and band of their squared error. It costs what the many would. Splitting a flat stretch doesn't count, though under `MaxRows` it may cost as much as twice the bands.
 

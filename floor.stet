@@ -50,7 +50,7 @@ pub spec fn is_rival(
 
 // The pass takes about as long as one of the search's later rounds. If no more bands than this are
 // allowed, that would be a large part of the whole, and the floor is left at zero.
-const few_bands = 10
+const few_bands = 7
 
 pub fn Floor.new(groups: [Tally], limits: Limits, trend: Trend) -> Floor {
   proved require limits.min_rows >= 1 and row_count(groups) <= Size.largest()
