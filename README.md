@@ -83,7 +83,20 @@ Reading a stored banding fails if a cut point, a band, or a band's rows or event
 | `CutStep` | The whole number that each cut point is a multiple of, in the column's own units. It's at most 1,000,000,000 | Cut points aren't rounded |
 | `MaxMemory` | The most bytes that the fit holds at a time, beside your column and outcomes | 2 GiB plus 32 bytes a row |
 
-**Set `MinChiSquare` to 9, or noise will earn bands.** The textbook 4 doesn't mean 95% confidence here, since a fit picks the best of many cuts. In trials, 4 still split up to nearly half of the months in which waiting made no difference. For bands of n1 and n2 rows with e1 and e2 events, let N = n1 + n2 and E = e1 + e2. The chi-square is N × (e1×n2 − e2×n1)² / (n1 × n2 × E × (N − E)), or zero if the rates are equal.
+**Set `MinChiSquare` to 9 and `MinEvents` to 5, or noise will earn bands.** The textbook 4 doesn't mean 95% confidence here, since a fit picks the best of many cuts. In trials, 4 still split up to nearly half of the months in which waiting made no difference. For bands of n1 and n2 rows with e1 and e2 events, let N = n1 + n2 and E = e1 + e2. The chi-square is N × (e1×n2 − e2×n1)² / (n1 × n2 × E × (N − E)), or zero if the rates are equal.
+
+`MinEvents` matters when outcomes are rare, since two or three events that happen to fall in one small band can reach a chi-square of 9. **Even with both, noise still passes in 5% to 11% of months,** and more often if bands may be small and the groups are fine. These are the shares that were split, of 5,000 made-up months of 20,000 rows in which waiting made no difference:
+
+| Abandoned | `MinRows` | `FineGroups` | `MinChiSquare` 9 | With `MinEvents` 5 too |
+|-|-|-|-|-|
+| 0.2% | 20 | 1,000 | 25% | 9% |
+| 0.2% | 20 | 100 | 9% | 7% |
+| 0.2% | 1,000 | 100 | 6% | 6% |
+| 2% | 20 | 1,000 | 13% | 11% |
+| 15% | 20 | 1,000 | 11% | 11% |
+| 15% | 1,000 | 100 | 5% | 5% |
+
+A few hundred months may differ from these by about three points.
 
 Meeting `MinEvents`, `MinGap` or `MinChiSquare` exactly is enough, and rounding never decides it. A fit finds the best bands that meet all the limits together, so it may cut where a fit without them doesn't. If no split qualifies, you get one band with no trend. But no limit gives way to another, so if `MaxRows` forces a split and none qualifies, the error is `ErrNoBandsFit`. If the rows that have a value hold fewer than `MinEvents` of either outcome, it's `ErrTooFewEvents`. Differing lengths, invalid limits and too few rows are reported first.
 
@@ -150,6 +163,7 @@ Where the proofs stop:
 - That a fit with no `CutStep` and none of the three limits on noise picks the same among exactly tied bandings as it did before they were added, that stopping at the floor doesn't change that pick, and that limits on noise which the answer already meets don't change it.
 - Which reason `Recode` and `MeasureDrift` give for a refusal.
 - That the order of the rows makes no difference, and that a cut point of zero is never -0.
+- How often noise passes.
 - Just where the fine groups end, within the sizes that are proved.
 - That a large `MaxBands` costs little time if the best bands are few, and that the limits on noise add under a tenth of a second by default.
 - That the formula for `MaxMemory` gives enough.

@@ -87,6 +87,7 @@ func expectEnoughMemory(t *testing.T, column []float64, outcomes []bool, limits 
 // What a sort takes depends on the values, and a list that grows has most to spare just past a
 // power of two.
 func TestTheMemoryInTheReadmeIsEnoughForAnyColumn(t *testing.T) {
+	t.Parallel()
 	random := rand.New(rand.NewPCG(17, 18))
 	draws := []func() float64{
 		random.Float64,
@@ -112,6 +113,7 @@ func TestTheMemoryInTheReadmeIsEnoughForAnyColumn(t *testing.T) {
 }
 
 func TestTheMemoryInTheReadmeIsEnoughForAnyMerging(t *testing.T) {
+	t.Parallel()
 	random := rand.New(rand.NewPCG(19, 20))
 	for bands := 1; bands <= 36; bands++ {
 		groups := 120 + random.IntN(120)

@@ -164,3 +164,35 @@ func TestAChiSquareOfNineSeldomSplitsNoise(t *testing.T) {
 		}
 	}
 }
+
+// These are the first and last rows of the table in README.md, with fewer months.
+func TestNoisePassesAboutAsOftenAsTheReadmeSays(t *testing.T) {
+	t.Parallel()
+	const months = 300
+	column, outcomes := make([]float64, 20_000), make([]bool, 20_000)
+	for _, each := range []struct {
+		rate   float64
+		limits Limits
+		share  float64
+	}{
+		{0.002, Limits{MinRows: 20, FineGroups: 1_000, MinChiSquare: 9}, 0.25},
+		{0.002, Limits{MinRows: 20, FineGroups: 1_000, MinChiSquare: 9, MinEvents: 5}, 0.09},
+		{0.15, Limits{MinRows: 1_000, MinChiSquare: 9, MinEvents: 5}, 0.05},
+	} {
+		random := rand.New(rand.NewPCG(23, 24))
+		split := 0.0
+		for range months {
+			for row := range column {
+				column[row], outcomes[row] = random.Float64(), random.Float64() < each.rate
+			}
+			banding, err := Fit(column, outcomes, each.limits)
+			expectError(t, err, nil)
+			split += float64(min(len(banding.Cuts), 1))
+		}
+
+		// Chance alone moves the count by up to about two standard deviations.
+		if math.Abs(split-each.share*months) > 2*math.Sqrt(months*each.share*(1-each.share)) {
+			t.Errorf("with %+v, %v of %d months were split", each, split, months)
+		}
+	}
+}

@@ -58,7 +58,8 @@ type Limits struct {
 	MinGap int
 
 	// MinChiSquare is the least chi-square between neighboring bands. Zero means no limit, and 9 is a
-	// good choice. The textbook 4 doesn't mean 95% confidence, since a fit picks the best of many cuts.
+	// good choice, with a MinEvents of 5. Noise still passes those in about 5% to 11% of fits. The
+	// textbook 4 doesn't mean 95% confidence, since a fit picks the best of many cuts.
 	MinChiSquare int
 
 	// CutStep makes each cut point a whole multiple of it, and at most 10^15 from zero. It's in the
