@@ -117,13 +117,24 @@ With a `CutStep`, the groups are formed in the same way from the rounded values 
 
 Dynamic programming merges neighbors into the bands that predict the outcomes with the least squared error, within the limits (merge.stet). Errors are compared exactly, so rounding never settles a tie (errors.stet), and so are gaps and chi-squares (contrast.stet). Drift is the population stability index over all the bands, which compares only how the rows are spread, and not their outcomes (stability.stet). riskbands.stet has the calls and their claims, and proofs/ has the lemmas.
 
-On one core, ten million rows take about 0.3 s to fit, and a hundred million take 4 s to fit and recode. A fit uses about 16 bytes a row beside the column, and reserves up to 24, which is what `MaxMemory` counts. Merging needs its own memory on top of that. With a `CutStep`, it takes about the same time and memory. Merging grows with the square of `FineGroups`: it takes a few milliseconds by default, about 2 s and up to 1 GB for 1,000 groups and 20 bands, and 3 GB or so for 5,000 groups and 5 bands. That last is over the default limit. Time and memory also grow with the number of bands.
+On one core, ten million rows take about 0.3 s to fit, and a hundred million take 4 s to fit and recode. A fit uses about 16 bytes a row beside the column, and reserves up to 24, which is what `MaxMemory` counts. Merging needs its own memory on top of that. With a `CutStep`, it takes about the same time and memory. Merging grows with the square of `FineGroups`: it takes a few milliseconds by default, about 2.5 s and up to 1.1 GB for 1,000 groups and 20 bands, and 3 to 6 GB for 5,000 groups and 5 bands. That last is over the default limit. Time and memory also grow with the number of bands.
 
-**A large `MaxBands` costs little if the best bands are few.** If it's over 7, a fit first works out how low each trend's error could go with any number of bands, and stops when it gets there (floor.stet). It then costs about what it would with `MaxBands` set to the number that it finds, for either trend and with any limits on noise. Up to 7, it takes at most a few times as long as the default. Two kinds of column still cost more:
+**A large `MaxBands` costs little if the best bands are few.** If it's over 7, a fit first works out how low each trend's error could go with any number of bands, and stops when it gets there (floor.stet). It then costs about what it would with `MaxBands` set to the number that it finds, for either trend and with any limits on noise. Up to 7, it takes at most a few times as long as the default. Three kinds of column still cost more:
 - One whose best bands would be many with no limit on their number. A smooth slope over 1,000 groups has use for hundreds, which gets `ErrMemoryLimit` by default, so set `MaxBands` to what you could use. That also goes for a fit in which a few bands only win because `MaxBands` holds back the other trend.
+- With `MinChiSquare`, one whose rate has a long level stretch, and whose best bands number more than about six. Each of those may take as long as a whole fit of five, as the table below shows.
 - One in which many bands tie with the best few, or come within about 10^-19 per row and band of their squared error. It costs what the many would. Splitting a flat stretch doesn't count, though under `MaxRows` it may cost as much as twice the bands.
 
-With the default `FineGroups` and `MaxBands`, the three limits on noise add a few milliseconds at most. With 1,000 groups and 5 bands, merging takes about 0.3 s without them, and up to 0.4 s with `MinEvents` and `MinGap`. `MinChiSquare` makes the time grow with up to the cube of `FineGroups`. For 1,000 groups and 5 bands, it's about 0.6 s if the rate keeps to a trend, and 2 s if it rises and then falls, in up to 300 MB. For 20 bands, those become 3 s and 16 s, in about 700 MB.
+With the default `FineGroups` and `MaxBands`, the three limits on noise add a few milliseconds at most. With 1,000 groups and 5 bands, merging takes about 0.3 s without them, and up to 0.4 s with `MinEvents` and `MinGap`. `MinChiSquare` makes the time grow with up to the cube of `FineGroups`. It's slowest if the rate has a long level stretch, where each band may add 4 s. These are for 1,000 groups, one to ten million rows and `MinChiSquare` 9:
+
+| The rate | 5 bands | 20 bands |
+|-|-|-|
+| Keeps rising, or keeps falling | 0.8 s | 4 s |
+| Rises and then falls | 2.5 s | 17 s |
+| Climbs for three tenths of the rows, and then stays level | 1 s | 15 to 25 s, or up to 40 s if chance makes it uneven |
+| Levels off after a tenth of the rows or less | Up to 12 s | Up to 80 s |
+| Memory, for any of those | Up to 350 MB | Up to 1 GB |
+
+Lowering `FineGroups` is what helps most. At the default, each of these takes under half a second.
 
 ## What's proved
 These hold for every input to the Stet library. The Go package that passes your limits in and copies the answers out is only tested.
@@ -163,7 +174,7 @@ Where the proofs stop:
 - That a fit with no `CutStep` and none of the three limits on noise picks the same among exactly tied bandings as it did before they were added, that stopping at the floor doesn't change that pick, and that limits on noise which the answer already meets don't change it.
 - Which reason `Recode` and `MeasureDrift` give for a refusal.
 - That the order of the rows makes no difference, and that a cut point of zero is never -0.
-- How often noise passes.
+- How often noise passes. The times and sizes under "How it works" were measured by hand.
 - Just where the fine groups end, within the sizes that are proved.
 - That a large `MaxBands` costs little time if the best bands are few, and that the limits on noise add under a tenth of a second by default.
 - That the formula for `MaxMemory` gives enough.

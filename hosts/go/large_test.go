@@ -272,6 +272,23 @@ func BenchmarkChiSquare(b *testing.B) {
 	}
 }
 
+// This is the rate that README.md gives 15 to 25 s and 1 GB for, which is too slow for a test.
+func BenchmarkLevelingOff(b *testing.B) {
+	waits := make([]Band, 1_000)
+	for wait := range waits {
+		waits[wait] = Band{10_000, 500 + 10*min(wait, 300)}
+	}
+	column, outcomes := fromZero(waits)
+	want := Cuts{14, 29, 44, 59, 74, 89, 104, 119, 134, 149, 164, 180, 196, 212, 228, 244, 260, 276, 292}
+	limits := Limits{MinRows: 100, FineGroups: 1_000, MaxBands: 20, MinChiSquare: 9, MaxMemory: 1e9}
+	for b.Loop() {
+		banding, err := Fit(column, outcomes, limits)
+		if err != nil || !slices.Equal(banding.Cuts, want) || banding.Trend != Rising {
+			b.Fatal(banding, err)
+		}
+	}
+}
+
 // In each of these, most plans tie with another, so the search has to compare them exactly.
 func BenchmarkTies(b *testing.B) {
 	const groups, rowsEach = 400, 400
