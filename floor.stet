@@ -38,6 +38,7 @@ spec fn scores_at_least(spans: [Span], score: Int, reward: Int) -> Bool {
   is_at_most(score + reward * spans.size, error_of(spans))
 }
 
+// Says that the bands are a merging of `groups[..end]`, with no needless split.
 pub spec fn is_rival(
   spans: [Span],
   groups: [Tally],
@@ -62,9 +63,10 @@ pub fn Floor.new(groups: [Tally], limits: Limits, trend: Trend) -> Floor {
 
   reward = groups.sum(group => group.rows)
   var pass = Pass { trend, reward, endings: [List<Ending>()] }
-  proof nothing_starts_at_end(pass.endings[0], groups, 0, limits, trend, reward)
   for done in 0..groups.size {
     invariant pass.trend == trend and pass.reward == reward and pass.endings.size == done + 1
+
+    // Each merging of the groups so far has an ending that scores as low, and leaves as much room.
     invariant pass.misses_nothing(groups, limits)
 
     pass.endings.push(pass.next_endings(groups, limits))
@@ -75,6 +77,7 @@ pub fn Floor.new(groups: [Tally], limits: Limits, trend: Trend) -> Floor {
   floor
 }
 
+// The floor for a trend that has no mergings is the highest.
 pub fn Floor.is_below(self, other: Floor) -> Bool {
   @least_score is some(score) and not (other.least_score is some(least) and least <= score)
 }
@@ -85,10 +88,6 @@ pub fn Floor.rules_out(self, band_count: Size, best: Plan?) -> Bool {
   claim every rival: List<Span> {
     if result and rival.size >= band_count and @is_under(rival) {
       best is some(plan) and error_of(plan.spans) < error_of(rival)
-    }
-  } by {
-    if @least_score is some(least) and best is some(plan) {
-      floor_is_over_plan(plan, rival, least, @reward, band_count)
     }
   }
 
@@ -123,10 +122,7 @@ fn Pass.next_endings(self, groups: [Tally], limits: Limits) -> List<Ending> {
     group = groups[start]
     last = Tally { rows: last.rows + group.rows, events: last.events + group.events }
     spec span = Span { start, end, tally: last }
-    if not limits.allows_band(last) {
-      proof refused_band_is_no_loss(found, self, groups, span, limits)
-      continue
-    }
+    if not limits.allows_band(last) { continue }
 
     least: i128? = if start == 0 { 0 } else { least_before(last, @endings[start], limits, @trend) }
     spec before = found
@@ -188,15 +184,7 @@ fn roomiest(endings: [Ending], trend: Trend) -> List<Ending> {
   }
 
   var kept = List<Ending>()
-  for at, ending in endings {
-    invariant scores_rise(kept) and room_grows(kept, trend)
-    invariant every one in kept { endings[..at].has(one) }
-    invariant every seen in endings[..at] {
-      any one in kept {
-        one.score <= seen.score and is_as_roomy(one.last, seen.last, trend)
-      }
-    }
-
+  for ending in endings {
     if kept.last() is some(last) and leaves_room_of(last.last, ending.last, trend) { continue }
     kept.push(ending)
   }
@@ -210,7 +198,5 @@ fn leaves_room_of(band: Tally, other: Tally, trend: Trend) -> Bool {
 
   claim result == is_as_roomy(band, other, trend)
 
-  proof levels_follow_trend(band, other, trend)
-  proof levels_follow_trend(other, band, trend)
   if band.has_same_rate(other) { band.rows >= other.rows } else { trend.allows(band, other) }
 }

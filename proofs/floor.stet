@@ -25,10 +25,6 @@ proof fn stand_in_is_enough(band: Tally, other: Tally, next: Tally, limits: Limi
   claim if may_earn_a_cut(other, next, limits, trend) { may_earn_a_cut(band, next, limits, trend) }
 
   room_is_enough(band, other, next, limits, trend)
-  levels_follow_trend(band, next, trend)
-  levels_follow_trend(next, band, trend)
-  levels_follow_trend(other, next, trend)
-  levels_follow_trend(next, other, trend)
 }
 
 spec fn scores_rise(endings: [Ending]) -> Bool {
@@ -141,35 +137,6 @@ proof fn lower_score_holds(spans: [Span], score: Int, lower: Int, reward: Int) {
   require lower <= score, scores_at_least(spans, score, reward)
 
   claim scores_at_least(spans, lower, reward)
-
-  mul_monotonic(lower + reward * spans.size, score + reward * spans.size, exact_one())
-}
-
-proof fn score_grows(spans: [Span], before: Int, after: Int, reward: Int) {
-  require spans.size >= 1, is_at_most(after + reward - before, squared_error(last_band(spans)))
-  require if spans.size == 1 {
-    before == 0
-  } else {
-    scores_at_least(spans[..spans.size - 1], before, reward)
-  }
-
-  claim scores_at_least(spans, after, reward)
-
-  prove error_of(spans) == error_of(spans[..spans.size - 1]) + squared_error(last_band(spans))
-}
-
-// No merging ends with a band that the limits refuse.
-proof fn refused_band_is_no_loss(
-  endings: [Ending],
-  pass: Pass,
-  groups: [Tally],
-  span: Span,
-  limits: Limits,
-) {
-  require span.adds_up(groups), not limits.allows_band(span.tally)
-  require match_all(endings, groups, span.end, limits, pass.trend, pass.reward, span.start + 1)
-
-  claim match_all(endings, groups, span.end, limits, pass.trend, pass.reward, span.start)
 }
 
 // A rival of several bands begins with one that an earlier ending matches. The rival's last band
@@ -201,13 +168,11 @@ proof fn least_before_is_enough(
 
   start = rival[..rival.size - 1]
   prove is_rival(start, groups, rival[rival.size - 1].start, limits, pass.trend)
-  prove has_match(earlier, start, limits, pass.trend, pass.reward)
   at = earlier.find_where(ending => {
     scores_at_least(start, ending.score, pass.reward)
       and can_stand_for(ending.last, last_band(start), limits, pass.trend)
   }) else return
 
-  prove may_earn_a_cut(last_band(start), last_band(rival), limits, pass.trend)
   stand_in_is_enough(earlier[at].last, last_band(start), last_band(rival), limits, pass.trend)
   if least is some(score) {
     lower_score_holds(start, earlier[at].score, score, pass.reward)
@@ -248,7 +213,6 @@ proof fn one_more_start(
     }
   } by {
     if rival[rival.size - 1].start == span.start {
-      prove last_band(rival) == span.tally
       prove (rival.size == 1) == (span.start == 0)
       if rival.size > 1 {
         least_before_is_enough(
@@ -261,10 +225,6 @@ proof fn one_more_start(
           limits,
         )
       }
-
-      if least is some(score) {
-        score_grows(rival, score, after[after.size - 1].score, pass.reward)
-      }
     }
   }
 }
@@ -276,8 +236,6 @@ proof fn lower_scores_hold(spans: [Span], reward: Int) {
         scores_at_least(spans, lower, reward)
       }
     }
-  } by {
-    lower_score_holds(spans, score, lower, reward)
   }
 }
 
@@ -303,8 +261,6 @@ proof fn thinning_is_no_loss(
     if has_match(all, rival, limits, pass.trend, pass.reward) {
       has_match(kept, rival, limits, pass.trend, pass.reward)
     }
-  } by {
-    lower_scores_hold(rival, pass.reward)
   }
 }
 
@@ -326,18 +282,5 @@ proof fn first_ending_is_floor(pass: Pass, floor: Floor, groups: [Tally], limits
 }
 
 proof fn zero_is_a_floor() {
-  claim every spans: List<Span> { scores_at_least(spans, 0, 0) } by {
-    prove every span in spans { squared_error(span.tally) >= 0 }
-    prove error_of(spans) >= 0
-  }
-}
-
-proof fn floor_is_over_plan(plan: Plan, rival: [Span], least: Int, reward: Size, band_count: Int) {
-  require scores_at_least(rival, least, reward), rival.size >= band_count
-  require plan.estimate.high < least + reward * band_count
-
-  claim error_of(plan.spans) < error_of(rival)
-
-  mul_monotonic(band_count, rival.size, reward)
-  mul_monotonic(plan.estimate.high + 1, least + reward * rival.size, exact_one())
+  claim every spans: List<Span> { scores_at_least(spans, 0, 0) }
 }

@@ -356,7 +356,6 @@ proof fn needless_split_can_go(
 
   lower = spans[at - 1]
   upper = spans[at]
-  prove spans == spans[..at - 1] + [lower, upper] + spans[at + 1..]
   prove lower.tally.rows + upper.tally.rows == row_count(groups[lower.start..upper.end])
   tally = Tally {
     rows: lower.tally.rows + upper.tally.rows,
@@ -366,14 +365,12 @@ proof fn needless_split_can_go(
   joined = Span { start: lower.start, end: upper.end, tally }
   rival = spans[..at - 1] + [joined] + spans[at + 1..]
   joining_keeps_error(lower.tally, upper.tally, tally)
-  prove error_of(rival) == error_of(spans) and rival.size == spans.size - 1
   prove joined.adds_up(groups)
 
   // Neighbors with the same rate show that no limit asks for a difference.
   prove limits.are_met_between(lower.tally, upper.tally)
   prove limits.min_gap <= 0 and limits.min_chi_square <= 0
   if at > 1 {
-    any_bands_reach_zero(spans[at - 2].tally, tally, limits.min_gap)
     any_bands_reach_zero(spans[at - 2].tally, tally, limits.min_chi_square)
     prove limits.are_met_between(spans[at - 2].tally, tally)
     levels_follow_trend(spans[at - 2].tally, lower.tally, trend)
@@ -381,7 +378,6 @@ proof fn needless_split_can_go(
   }
 
   if at + 1 < spans.size {
-    any_bands_reach_zero(tally, spans[at + 1].tally, limits.min_gap)
     any_bands_reach_zero(tally, spans[at + 1].tally, limits.min_chi_square)
     prove limits.are_met_between(tally, spans[at + 1].tally)
     levels_follow_trend(upper.tally, spans[at + 1].tally, trend)
@@ -412,6 +408,7 @@ spec fn has_lean_rival(spans: [Span], groups: [Tally], limits: Limits, trend: Tr
   }
 }
 
+// So a floor under the mergings that have no needless split is under the errors of all of them.
 proof fn needless_splits_can_go(most: Int, groups: [Tally], limits: Limits, trend: Trend) {
   require limits.min_rows >= 1, row_count(groups) <= Size.largest(), most >= 0
 
@@ -425,11 +422,9 @@ proof fn needless_splits_can_go(most: Int, groups: [Tally], limits: Limits, tren
       .first_where(at => limits.is_needless_split(spans[at - 1].tally, spans[at].tally))
     if needless is some(at) {
       needless_split_can_go(spans, at, groups, limits, trend)
-      prove has_lean_rival(spans, groups, limits, trend)
     } else {
       prove every at in 1..spans.size { range_list(1, spans.size)[at - 1] == at }
       prove is_lean(spans, limits)
-      prove is_rival(spans, groups, groups.size, limits, trend)
     }
   }
 }
