@@ -117,11 +117,11 @@ With a `CutStep`, the groups are formed in the same way from the rounded values 
 
 Dynamic programming merges neighbors into the bands that predict the outcomes with the least squared error, within the limits (merge.stet). Errors are compared exactly, so rounding never settles a tie (errors.stet), and so are gaps and chi-squares (contrast.stet). Drift is the population stability index over all the bands, which compares only how the rows are spread, and not their outcomes (stability.stet). riskbands.stet has the calls and their claims, and proofs/ has the lemmas.
 
-On one core, ten million rows take about 0.3 s to fit, and a hundred million take 4 s to fit and recode. A fit uses about 16 bytes a row beside the column, and reserves up to 24, which is what `MaxMemory` counts. Merging needs its own memory on top of that. With a `CutStep`, it takes about the same time and memory. Merging grows with the square of `FineGroups`: it takes a few milliseconds by default, about 2.5 s and up to 1.1 GB for 1,000 groups and 20 bands, and 3 to 6 GB for 5,000 groups and 5 bands. That last is over the default limit. Time and memory also grow with the number of bands.
+On one core, ten million rows take about 0.3 s to fit, and a hundred million take 4 s to fit and recode. A fit uses about 16 bytes a row beside the column, and reserves up to 24, which is what `MaxMemory` counts. With a `CutStep`, it takes about the same time and memory. Merging comes on top of that, and grows with the square of `FineGroups`: it takes a few milliseconds by default, about 2.5 s and up to 1.1 GB for 1,000 groups and 20 bands, and 3 to 6 GB for 5,000 groups and 5 bands. That last is over the default limit. Time and memory also grow with the number of bands.
 
 **A large `MaxBands` costs little if the best bands are few.** If it's over 7, a fit first works out how low each trend's error could go with any number of bands, and stops when it gets there (floor.stet). It then costs about what it would with `MaxBands` set to the number that it finds, for either trend and with any limits on noise. Up to 7, it takes at most a few times as long as the default. Three kinds of column still cost more:
 - One whose best bands would be many with no limit on their number. A smooth slope over 1,000 groups has use for hundreds, which gets `ErrMemoryLimit` by default, so set `MaxBands` to what you could use. That also goes for a fit in which a few bands only win because `MaxBands` holds back the other trend.
-- With `MinChiSquare`, one whose rate has a long level stretch, and whose best bands number more than about six. Each of those may take as long as a whole fit of five, as the table below shows.
+- With `MinChiSquare`, one whose rate has a long level stretch, and whose best bands number more than about six. With 1,000 groups, each further band may add 4 s, where the first five can take about a second in all.
 - One in which many bands tie with the best few, or come within about 10^-19 per row and band of their squared error. It costs what the many would. Splitting a flat stretch doesn't count, though under `MaxRows` it may cost as much as twice the bands.
 
 With the default `FineGroups` and `MaxBands`, the three limits on noise add a few milliseconds at most. With 1,000 groups and 5 bands, merging takes about 0.3 s without them, and up to 0.4 s with `MinEvents` and `MinGap`. `MinChiSquare` makes the time grow with up to the cube of `FineGroups`. It's slowest if the rate has a long level stretch, where each band may add 4 s. These are for 1,000 groups, one to ten million rows and `MinChiSquare` 9:

@@ -9,7 +9,7 @@
 
 part proofs/floor
 
-import ./errors { Estimate, exact_one, is_at_most, squared_error }
+import ./errors { Estimate, is_at_most, squared_error }
 import ./limits { Limits, Trend }
 import ./plan {
   Plan, Span, error_of, is_lean, is_merging, last_band, level, levels_follow_trend, may_follow,
