@@ -68,7 +68,7 @@ func main() {
 ```
 A missing value is a NaN, and goes in band 0. Ordinary bands count up from 1, and each includes its upper cut point. `Fit` finds the bands without touching the column. A `Banding` is plain data, which you can store, as with `json.Marshal`. Measure drift before you recode, since the library can't tell band numbers from values.
 
-Reading a stored banding fails if a cut point, a band, or a band's rows or events is null. The whole list of cuts or of bands may be null, which is how an empty one is stored. A record of your own may embed a `Banding` or a `Drift`. But give a single `Band` or `BandDrift` a named field, since Go would read nothing else of a record that embeds one.
+Reading a stored banding fails if a cut point, a band, or a band's rows or events is null. The whole list of cuts or of bands may be null, which is how an empty one is stored. A band that leaves out `Rows` or `Events` is read with 0 for it, since some tools leave out zeros. A record of your own may embed a `Banding` or a `Drift`. But give a single `Band` or `BandDrift` a named field, since Go would read nothing else of a record that embeds one.
 
 | Limit | What it sets | If it's left out |
 |-|-|-|
