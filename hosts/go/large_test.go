@@ -9,22 +9,6 @@ import (
 	"time"
 )
 
-// staircase makes distinct values below 1, of which 2% are missing. The outcome rate is 0.1 up to
-// 0.2, and then steps up at 0.2, 0.5 and 0.9.
-func staircase(rows int) (column []float64, outcomes []bool) {
-	random := rand.New(rand.NewPCG(3, 4))
-	column, outcomes = make([]float64, rows), make([]bool, rows)
-	for row := range rows {
-		column[row] = random.Float64()
-		step, _ := slices.BinarySearch([]float64{0.2, 0.5, 0.9}, column[row])
-		outcomes[row] = random.Float64() < 0.1+0.2*float64(step)
-		if random.IntN(50) == 0 {
-			column[row] = nan
-		}
-	}
-	return column, outcomes
-}
-
 func TestTenMillionRows(t *testing.T) {
 	const rows = 10_000_000
 	before, outcomes := staircase(rows)
@@ -169,7 +153,7 @@ func TestUnlimitedBandsAreCheapEvenIfPartOfTheRateSlopes(t *testing.T) {
 				slices.Reverse(waits)
 			}
 
-			column, outcomes := columnOf(waits...)
+			column, outcomes := waitsFrom(1, waits).rows()
 			limits := Limits{
 				MinRows:    []int{1, 1, rows / 50}[random.IntN(3)],
 				MaxRows:    []int{0, 0, rows / 2, rows / 4}[random.IntN(4)],
@@ -192,15 +176,6 @@ func climbAndDrop() []Band {
 	return waits
 }
 
-// fromZero is like columnOf, but its waits start at 0.
-func fromZero(waits []Band) (column []float64, outcomes []bool) {
-	column, outcomes = columnOf(waits...)
-	for row := range column {
-		column[row]--
-	}
-	return column, outcomes
-}
-
 // Against the best trend, each further band gains something, for hundreds of bands.
 func TestTwoBandsAreFoundWhateverMaxBandsIs(t *testing.T) {
 	waits := climbAndDrop()
@@ -208,7 +183,7 @@ func TestTwoBandsAreFoundWhateverMaxBandsIs(t *testing.T) {
 		{Cuts{699}, []Band{{}, {700_000, 279_650}, {300_000, 6_000}}, Falling},
 		{Cuts{299}, []Band{{}, {300_000, 6_000}, {700_000, 279_650}}, Rising},
 	} {
-		column, outcomes := fromZero(waits)
+		column, outcomes := waitsFrom(0, waits).rows()
 		for _, least := range []int{0, 9} {
 			for _, most := range []int{2, 5, 100, 1_000} {
 				banding, err := Fit(column, outcomes, Limits{MinRows: 1_000, FineGroups: 1_000, MaxBands: most, MinChiSquare: least})
@@ -224,27 +199,17 @@ func TestTwoBandsAreFoundWhateverMaxBandsIs(t *testing.T) {
 }
 
 func TestTheTrendThatLosesWithFewBandsMayWinWithMore(t *testing.T) {
-	waits := []Band{{100, 80}, {100, 5}, {100, 10}, {100, 50}, {100, 60}, {100, 70}}
+	waits := waitsFrom(1, []Band{{100, 80}, {100, 5}, {100, 10}, {100, 50}, {100, 60}, {100, 70}})
 	for _, most := range []int{2, 3} {
-		expectEqual(t, fitWaits(t, Limits{MaxBands: most}, waits...),
+		expectEqual(t, waits.fit(t, Limits{MaxBands: most}),
 			Banding{Cuts{1}, []Band{{}, {100, 80}, {500, 195}}, Falling})
 	}
-	expectEqual(t, fitWaits(t, Limits{MaxBands: 1_000}, waits...),
+	expectEqual(t, waits.fit(t, Limits{MaxBands: 1_000}),
 		Banding{Cuts{3, 4, 5}, []Band{{}, {300, 95}, {100, 50}, {100, 60}, {100, 70}}, Rising})
 }
 
-// tent has rates that rise evenly and then fall. It's among the slowest shapes for a limit on
-// chi-square, since the search keeps many plans, and many bands can follow none of them.
-func tent(groups, rowsEach int) (column []float64, outcomes []bool) {
-	waits := make([]Band, groups)
-	for at := range waits {
-		waits[at] = Band{rowsEach, 2 * min(at, groups-at) * rowsEach / groups}
-	}
-	return columnOf(waits...)
-}
-
 func TestLimitsOnNoiseAddUnderATenthOfASecond(t *testing.T) {
-	column, outcomes := tent(100, 100_000)
+	column, outcomes := tent(100, 100_000).rows()
 	timedFit := func(limits Limits) time.Duration {
 		start := time.Now()
 		_, err := Fit(column, outcomes, limits)
@@ -264,7 +229,7 @@ func TestLimitsOnNoiseAddUnderATenthOfASecond(t *testing.T) {
 }
 
 func BenchmarkChiSquare(b *testing.B) {
-	column, outcomes := tent(1_000, 100)
+	column, outcomes := tent(1_000, 100).rows()
 	for b.Loop() {
 		if _, err := Fit(column, outcomes, Limits{MinRows: 1, FineGroups: 1_000, MinChiSquare: 9}); err != nil {
 			b.Fatal(err)
@@ -278,7 +243,7 @@ func BenchmarkLevelingOff(b *testing.B) {
 	for wait := range waits {
 		waits[wait] = Band{10_000, 500 + 10*min(wait, 300)}
 	}
-	column, outcomes := fromZero(waits)
+	column, outcomes := waitsFrom(0, waits).rows()
 	want := Cuts{14, 29, 44, 59, 74, 89, 104, 119, 134, 149, 164, 180, 196, 212, 228, 244, 260, 276, 292}
 	limits := Limits{MinRows: 100, FineGroups: 1_000, MaxBands: 20, MinChiSquare: 9, MaxMemory: 1e9}
 	for b.Loop() {
@@ -300,11 +265,11 @@ func BenchmarkTies(b *testing.B) {
 		"alternating": func(group int) int { return 100 + group%2*33 },
 	} {
 		b.Run(name, func(b *testing.B) {
-			column, outcomes := make([]float64, groups*rowsEach), make([]bool, groups*rowsEach)
-			for row := range column {
-				column[row] = float64(row / rowsEach)
-				outcomes[row] = row%rowsEach < events(row/rowsEach)
+			waits := make([]Band, groups)
+			for group := range waits {
+				waits[group] = Band{rowsEach, events(group)}
 			}
+			column, outcomes := waitsFrom(0, waits).rows()
 			for b.Loop() {
 				if _, err := Fit(column, outcomes, Limits{MinRows: 1, MaxBands: 20, FineGroups: groups}); err != nil {
 					b.Fatal(err)

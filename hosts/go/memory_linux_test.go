@@ -50,8 +50,8 @@ func TestTheProcessGrowsByNoMoreThanTheLimitAndShrinksAgain(t *testing.T) {
 	}{
 		"many rows":   {func() ([]float64, []bool) { return staircase(10_000_000) }, Limits{}},
 		"many groups": {func() ([]float64, []bool) { return staircase(100_000) }, Limits{FineGroups: 5_000}},
-		"many bands":  {func() ([]float64, []bool) { return slope(300) }, Limits{FineGroups: 300, MaxBands: math.MaxInt}},
-		"chi-square":  {func() ([]float64, []bool) { return tent(1_000, 100) }, Limits{FineGroups: 1_000, MinChiSquare: 1}},
+		"many bands":  {slope(300).rows, Limits{FineGroups: 300, MaxBands: math.MaxInt}},
+		"chi-square":  {tent(1_000, 100).rows, Limits{FineGroups: 1_000, MinChiSquare: 1}},
 	} {
 		runAlone(t, name, func(t *testing.T) {
 			column, outcomes := each.rows()
@@ -74,7 +74,7 @@ func TestTheProcessGrowsByNoMoreThanTheLimitAndShrinksAgain(t *testing.T) {
 // Go moves a job from thread to thread, and malloc keeps a pool for each.
 func TestFitsThatSucceedDoNotPileUpMemory(t *testing.T) {
 	runAlone(t, "four threads", func(t *testing.T) {
-		column, outcomes := slope(600)
+		column, outcomes := slope(600).rows()
 		limits := Limits{MinRows: 1, FineGroups: 600, MaxBands: 20, MaxMemory: 400 << 20}
 		before := processMemory(t, "VmRSS")
 		for range 4 {

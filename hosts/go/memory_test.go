@@ -11,20 +11,8 @@ import (
 	"testing"
 )
 
-// slope gives each wait from 0 up to the given number that many rows, of which as many as the wait
-// are abandoned. Every band then gains something, so the search keeps the most plans that it can.
-func slope(waits int) (column []float64, outcomes []bool) {
-	for wait := range waits {
-		for row := range waits {
-			column = append(column, float64(wait))
-			outcomes = append(outcomes, row < wait)
-		}
-	}
-	return column, outcomes
-}
-
 func TestAFitThatNeedsGigabytesStopsByDefault(t *testing.T) {
-	column, outcomes := slope(1_000)
+	column, outcomes := slope(1_000).rows()
 	_, err := Fit(column, outcomes, Limits{MinRows: 100, FineGroups: 1_000, MaxBands: 50})
 	expectError(t, err, ErrStopped)
 	expectError(t, err, ErrMemoryLimit)
@@ -37,7 +25,7 @@ func TestOnlyTheDefaultMemoryLimitGrowsWithTheRows(t *testing.T) {
 }
 
 func TestTheDefaultLeavesRoomForTwentyBandsOfAThousandGroups(t *testing.T) {
-	column, outcomes := slope(1_000)
+	column, outcomes := slope(1_000).rows()
 	banding, err := Fit(column, outcomes, Limits{MinRows: 100, FineGroups: 1_000, MaxBands: 20})
 	expectError(t, err, nil)
 	var want Cuts
@@ -117,7 +105,7 @@ func TestTheMemoryInTheReadmeIsEnoughForAnyMerging(t *testing.T) {
 	random := rand.New(rand.NewPCG(19, 20))
 	for bands := 1; bands <= 36; bands++ {
 		groups := 120 + random.IntN(120)
-		column, outcomes := slope(groups)
+		column, outcomes := slope(groups).rows()
 		for least := range 2 {
 			expectEnoughMemory(t, column, outcomes, Limits{MinRows: 1, FineGroups: groups, MaxBands: bands, MinChiSquare: least})
 		}
@@ -146,7 +134,7 @@ func TestAFitThatStoppedForMemoryCanBeTriedAgain(t *testing.T) {
 }
 
 func TestNoOtherErrorIsTheOneForMemory(t *testing.T) {
-	column, outcomes := sample(1, 5)
+	column, outcomes := waitsFrom(1, []Band{{10, 1}, {10, 5}}).rows()
 	_, err := Fit(column, outcomes, Limits{MinRows: 21, MaxMemory: 1})
 	expectEqual(t, err, ErrTooFewRows)
 
@@ -210,7 +198,7 @@ func TestAnyMemoryLimitGivesTheSameAnswerOrChangesNothing(t *testing.T) {
 
 // Together, the fits that succeed hold far more than any one of them may.
 func TestEachFitHasItsOwnMemoryLimit(t *testing.T) {
-	column, outcomes := slope(100)
+	column, outcomes := slope(100).rows()
 	want, err := Fit(column, outcomes, Limits{MinRows: 1})
 	expectError(t, err, nil)
 

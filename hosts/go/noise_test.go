@@ -9,34 +9,15 @@ import (
 	"testing"
 )
 
-// withMissing adds rows that have no wait.
-func withMissing(missing Band, waits ...Band) (column []float64, outcomes []bool) {
-	column, outcomes = columnOf(waits...)
-	for row := range missing.Rows {
-		column = append(column, nan)
-		outcomes = append(outcomes, row < missing.Events)
-	}
-	return column, outcomes
-}
-
-// fitWaits fits the column that columnOf makes, with a MinRows of 1.
-func fitWaits(t *testing.T, limits Limits, waits ...Band) Banding {
-	t.Helper()
-	column, outcomes := columnOf(waits...)
-	limits.MinRows = 1
-	banding, err := Fit(column, outcomes, limits)
-	expectError(t, err, nil)
-	return banding
-}
-
 func TestMeetingALimitExactlyIsEnough(t *testing.T) {
-	for trend, waits := range map[Trend][]Band{Rising: {{50, 20}, {50, 30}}, Falling: {{50, 30}, {50, 20}}} {
-		split := fitWaits(t, Limits{MinEvents: 20, MinGap: 2_000, MinChiSquare: 4}, waits...)
-		expectEqual(t, split, Banding{Cuts{1}, []Band{{}, waits[0], waits[1]}, trend})
+	for trend, counts := range map[Trend][]Band{Rising: {{50, 20}, {50, 30}}, Falling: {{50, 30}, {50, 20}}} {
+		waits := waitsFrom(1, counts)
+		split := waits.fit(t, Limits{MinEvents: 20, MinGap: 2_000, MinChiSquare: 4})
+		expectEqual(t, split, Banding{Cuts{1}, []Band{{}, counts[0], counts[1]}, trend})
 		expectEqual(t, evidenceFor(t, split), []Evidence{{Gap: 2_000, ChiSquare: 4}})
 
 		for _, limits := range []Limits{{MinEvents: 21}, {MinGap: 2_001}, {MinGap: 10_000}, {MinChiSquare: 5}, {MinChiSquare: math.MaxInt}} {
-			whole := fitWaits(t, limits, waits...)
+			whole := waits.fit(t, limits)
 			expectEqual(t, whole, Banding{nil, []Band{{}, {100, 50}}, NoTrend})
 			expectEqual(t, evidenceFor(t, whole), nil)
 		}
@@ -44,7 +25,7 @@ func TestMeetingALimitExactlyIsEnough(t *testing.T) {
 }
 
 func TestEachOrdinaryBandNeedsBothOutcomes(t *testing.T) {
-	column, outcomes := withMissing(Band{3, 0}, []Band{{100, 0}, {100, 5}, {100, 40}, {100, 98}}...)
+	column, outcomes := waitCounts{{1, 100, 0}, {2, 100, 5}, {3, 100, 40}, {4, 100, 98}, {nan, 3, 0}}.rows()
 	banding, err := Fit(column, outcomes, Limits{MinRows: 1, MinEvents: 5})
 	expectError(t, err, nil)
 	expectEqual(t, banding, Banding{Cuts{2}, []Band{{3, 0}, {200, 5}, {200, 138}}, Rising})
@@ -55,8 +36,11 @@ func TestEachOrdinaryBandNeedsBothOutcomes(t *testing.T) {
 }
 
 func TestMissingValuesDoNotMakeUpForTooFewEvents(t *testing.T) {
-	for missing, wait := range map[Band]Band{{50, 50}: {100, 2}, {50, 0}: {100, 98}} {
-		column, outcomes := withMissing(missing, wait, wait)
+	for _, waits := range []waitCounts{
+		{{1, 100, 2}, {2, 100, 2}, {nan, 50, 50}},
+		{{1, 100, 98}, {2, 100, 98}, {nan, 50, 0}},
+	} {
+		column, outcomes := waits.rows()
 		before := slices.Clone(column)
 		for limits, want := range map[Limits]error{
 			{MinRows: 1, MinEvents: 5}:                   ErrTooFewEvents,
@@ -82,11 +66,11 @@ func TestMissingValuesDoNotMakeUpForTooFewEvents(t *testing.T) {
 }
 
 func TestSmallStepsAreMergedAway(t *testing.T) {
-	waits := []Band{{1_000, 115}, {1_000, 120}, {1_000, 125}, {1_000, 300}, {1_000, 310}}
-	expectEqual(t, fitWaits(t, Limits{}, waits...).Cuts, Cuts{1, 2, 3, 4})
-	expectEqual(t, fitWaits(t, Limits{MinGap: 100}, waits...).Cuts, Cuts{3, 4})
+	waits := waitsFrom(1, []Band{{1_000, 115}, {1_000, 120}, {1_000, 125}, {1_000, 300}, {1_000, 310}})
+	expectEqual(t, waits.fit(t, Limits{}).Cuts, Cuts{1, 2, 3, 4})
+	expectEqual(t, waits.fit(t, Limits{MinGap: 100}).Cuts, Cuts{3, 4})
 
-	banding := fitWaits(t, Limits{MinChiSquare: 9}, waits...)
+	banding := waits.fit(t, Limits{MinChiSquare: 9})
 	expectEqual(t, banding, Banding{Cuts{3}, []Band{{}, {3_000, 360}, {2_000, 610}}, Rising})
 	evidence := evidenceFor(t, banding)[0]
 	expectEqual(t, evidence.Gap, 1_850)
@@ -94,32 +78,33 @@ func TestSmallStepsAreMergedAway(t *testing.T) {
 }
 
 func TestAChiSquareMayMoveACut(t *testing.T) {
-	waits := []Band{{50, 10}, {200, 85}, {20, 15}, {100, 65}}
-	expectEqual(t, fitWaits(t, Limits{}, waits...).Cuts, Cuts{1, 2})
+	waits := waitsFrom(1, []Band{{50, 10}, {200, 85}, {20, 15}, {100, 65}})
+	expectEqual(t, waits.fit(t, Limits{}).Cuts, Cuts{1, 2})
 
-	banding := fitWaits(t, Limits{MinChiSquare: 9}, waits...)
+	banding := waits.fit(t, Limits{MinChiSquare: 9})
 	expectEqual(t, banding, Banding{Cuts{1, 3}, []Band{{}, {50, 10}, {220, 100}, {100, 65}}, Rising})
 }
 
 // For the first three waits alone, it would be better to cut at 2.
 func TestAWorseStartIsKeptIfOnlyItLeavesEnoughChiSquare(t *testing.T) {
-	banding := fitWaits(t, Limits{MinChiSquare: 9}, []Band{{200, 20}, {500, 90}, {200, 55}, {500, 165}}...)
+	waits := waitsFrom(1, []Band{{200, 20}, {500, 90}, {200, 55}, {500, 165}})
+	banding := waits.fit(t, Limits{MinChiSquare: 9})
 	expectEqual(t, banding, Banding{Cuts{1, 3}, []Band{{}, {200, 20}, {700, 145}, {500, 165}}, Rising})
 }
 
 func TestNoLimitGivesWayToMaxRows(t *testing.T) {
-	waits := []Band{{100, 0}, {100, 0}}
-	forced := fitWaits(t, Limits{MaxRows: 100}, waits...)
+	waits := waitsFrom(1, []Band{{100, 0}, {100, 0}})
+	forced := waits.fit(t, Limits{MaxRows: 100})
 	expectEqual(t, forced, Banding{Cuts{1}, []Band{{}, {100, 0}, {100, 0}}, NoTrend})
 	expectEqual(t, evidenceFor(t, forced), []Evidence{{Gap: 0, ChiSquare: 0}})
 
-	column, outcomes := columnOf(waits...)
+	column, outcomes := waits.rows()
 	_, err := Fit(column, outcomes, Limits{MinRows: 1, MaxRows: 100, MinGap: 1})
 	expectError(t, err, ErrNoBandsFit)
 	_, err = Fit(column, outcomes, Limits{MinRows: 1, MaxRows: 100, MinChiSquare: 1})
 	expectError(t, err, ErrNoBandsFit)
 
-	column, outcomes = columnOf(Band{100, 0}, Band{100, 50})
+	column, outcomes = waitsFrom(1, []Band{{100, 0}, {100, 50}}).rows()
 	_, err = Fit(column, outcomes, Limits{MinRows: 1, MaxRows: 100, MinEvents: 1})
 	expectError(t, err, ErrNoBandsFit)
 	for _, name := range []string{"MaxRows", "MinEvents", "MinGap", "MinChiSquare"} {
@@ -131,11 +116,11 @@ func TestNoLimitGivesWayToMaxRows(t *testing.T) {
 
 func TestOneEventInFourMillionRowsDecides(t *testing.T) {
 	upper := Band{2_000_000, 1_001_500}
-	split := fitWaits(t, Limits{MinGap: 15, MinChiSquare: 9}, Band{2_000_000, 998_500}, upper)
+	split := waitsFrom(1, []Band{{2_000_000, 998_500}, upper}).fit(t, Limits{MinGap: 15, MinChiSquare: 9})
 	expectEqual(t, split.Cuts, Cuts{1})
 	expectEqual(t, evidenceFor(t, split), []Evidence{{Gap: 15, ChiSquare: 9}})
 	for _, limits := range []Limits{{MinGap: 15}, {MinChiSquare: 9}} {
-		expectEqual(t, fitWaits(t, limits, Band{2_000_000, 998_501}, upper).Cuts, nil)
+		expectEqual(t, waitsFrom(1, []Band{{2_000_000, 998_501}, upper}).fit(t, limits).Cuts, nil)
 	}
 }
 

@@ -13,8 +13,6 @@ import (
 	"testing"
 )
 
-var nan = math.NaN()
-
 func expectEqual[T any](t *testing.T, got, want T) {
 	t.Helper()
 	if !reflect.DeepEqual(got, want) {
@@ -53,17 +51,6 @@ func TestRefusedRecodeChangesNothing(t *testing.T) {
 	expectEqual(t, column, []float64{5, 6, 7})
 }
 
-// sample makes ten rows for each of the values 1, 2, 3 and so on, with that value's events.
-func sample(events ...int) (column []float64, outcomes []bool) {
-	for at, count := range events {
-		for row := range 10 {
-			column = append(column, float64(at+1))
-			outcomes = append(outcomes, row < count)
-		}
-	}
-	return column, outcomes
-}
-
 func TestFitAndRecode(t *testing.T) {
 	column := []float64{60, 5, nan, 120, 5, 30, 90}
 	outcomes := []bool{false, false, true, true, false, true, true}
@@ -79,7 +66,7 @@ func TestFitAndRecode(t *testing.T) {
 }
 
 func TestEachLimitReachesTheLibrary(t *testing.T) {
-	column, outcomes := sample(10, 9, 6, 4, 2, 0)
+	column, outcomes := waitsFrom(1, []Band{{10, 10}, {10, 9}, {10, 6}, {10, 4}, {10, 2}, {10, 0}}).rows()
 	before := slices.Clone(column)
 	for _, each := range []struct {
 		limits Limits
@@ -101,7 +88,7 @@ func TestEachLimitReachesTheLibrary(t *testing.T) {
 }
 
 func TestARequiredTrendIsKeptAgainstTheData(t *testing.T) {
-	column, outcomes := sample(2, 1, 9)
+	column, outcomes := waitsFrom(1, []Band{{10, 2}, {10, 1}, {10, 9}}).rows()
 	for trend, want := range map[Trend]Banding{
 		NoTrend: {Cuts: []float64{2}, Bands: []Band{{}, {20, 3}, {10, 9}}, Trend: Rising},
 		Falling: {Bands: []Band{{}, {30, 12}}, Trend: NoTrend},
@@ -134,7 +121,7 @@ func TestATieGoesToFewerBands(t *testing.T) {
 }
 
 func TestRefusedFitChangesNothing(t *testing.T) {
-	column, outcomes := sample(1, 5)
+	column, outcomes := waitsFrom(1, []Band{{10, 1}, {10, 5}}).rows()
 	before := slices.Clone(column)
 	for limits, want := range map[Limits]error{
 		{}:                           ErrInvalidLimits,
@@ -157,7 +144,7 @@ func TestRefusedFitChangesNothing(t *testing.T) {
 }
 
 func TestGoroutinesMayCallAtOnce(t *testing.T) {
-	column, outcomes := sample(1, 4, 3, 8)
+	column, outcomes := waitsFrom(1, []Band{{10, 1}, {10, 4}, {10, 3}, {10, 8}}).rows()
 	var group sync.WaitGroup
 	for range 16 {
 		group.Add(1)
@@ -191,7 +178,7 @@ func storeAndLoad[T any](t *testing.T, value T) (loaded T) {
 
 // The logarithm of no wait at all is -infinity.
 func TestBandsOfLogWaitsCanBeStored(t *testing.T) {
-	column, outcomes := sample(0, 3, 8)
+	column, outcomes := waitsFrom(1, []Band{{10, 0}, {10, 3}, {10, 8}}).rows()
 	for row := range column {
 		column[row] = math.Log(column[row] - 1)
 	}
@@ -334,7 +321,7 @@ func TestNoStoredCutOrCountCanBeNull(t *testing.T) {
 }
 
 func TestDriftOfAStoredBanding(t *testing.T) {
-	column, outcomes := sample(1, 5)
+	column, outcomes := waitsFrom(1, []Band{{10, 1}, {10, 5}}).rows()
 	fitted, err := Fit(column, outcomes, Limits{MinRows: 1})
 	expectError(t, err, nil)
 	banding := storeAndLoad(t, fitted)

@@ -8,17 +8,6 @@ import (
 	"testing"
 )
 
-// columnOf makes the waits 1, 2, 3 and so on, each with its own numbers of rows and events.
-func columnOf(waits ...Band) (column []float64, outcomes []bool) {
-	for at, wait := range waits {
-		for row := range wait.Rows {
-			column = append(column, float64(at+1))
-			outcomes = append(outcomes, row < wait.Events)
-		}
-	}
-	return column, outcomes
-}
-
 // The proofs leave the choice open if two bandings tie on error, number and trend, as they often do
 // in these small columns. The digest is of what the library gave before it had MinEvents, MinGap
 // and MinChiSquare.
@@ -31,7 +20,7 @@ func TestFitsWithNoLimitOnNoiseGiveWhatTheyAlwaysHave(t *testing.T) {
 		for at := range waits {
 			waits[at] = Band{rowsEach, random.IntN(rowsEach + 1)}
 		}
-		column, outcomes := columnOf(waits...)
+		column, outcomes := waitsFrom(1, waits).rows()
 		banding, err := Fit(column, outcomes, Limits{
 			MinRows:    1 + random.IntN(3),
 			MaxRows:    []int{0, 0, 3 + len(column)/2}[random.IntN(3)],
@@ -58,7 +47,7 @@ func TestFitsWithRoomForManyBandsGiveWhatTheyAlwaysHave(t *testing.T) {
 		if random.IntN(2) == 0 {
 			slices.Reverse(waits)
 		}
-		column, outcomes := columnOf(waits...)
+		column, outcomes := waitsFrom(1, waits).rows()
 		limits := Limits{
 			MinRows:  1 + random.IntN(2*rowsEach),
 			MaxRows:  []int{0, 0, 2*rowsEach + random.IntN(len(column)/2)}[random.IntN(3)],
