@@ -7,6 +7,7 @@ import (
 	"slices"
 	"strings"
 	"testing"
+	"time"
 )
 
 func TestMeetingALimitExactlyIsEnough(t *testing.T) {
@@ -180,4 +181,24 @@ func TestNoisePassesAboutAsOftenAsTheReadmeSays(t *testing.T) {
 			t.Errorf("with %+v, %v of %d months were split", each, split, months)
 		}
 	}
+}
+
+func TestLimitsOnNoiseAddUnderATenthOfASecond(t *testing.T) {
+	column, outcomes := tent(100, 100_000).rows()
+	timedFit := func(limits Limits) time.Duration {
+		start := time.Now()
+		_, err := Fit(column, outcomes, limits)
+		expectError(t, err, nil)
+		return time.Since(start)
+	}
+
+	// A busy machine can slow any one call, so the best of a few tries counts.
+	added := time.Hour
+	for range 5 {
+		strict := timedFit(Limits{MinRows: 1, MinEvents: 5, MinGap: 1, MinChiSquare: 9})
+		if added = min(added, strict-timedFit(Limits{MinRows: 1})); added < 100*time.Millisecond {
+			return
+		}
+	}
+	t.Errorf("the limits add %v", added)
 }
