@@ -117,6 +117,19 @@ func TestANullBandOrCountIsRefused(t *testing.T) {
 	}
 }
 
+// Some tools leave out zeros.
+func TestACountThatIsLeftOutIsReadAsZero(t *testing.T) {
+	const stored = `{"Cuts":[10,50],"Bands":[{},{"Rows":100,"Events":5},{"Rows":100},{"Rows":100,"Events":60}],"Trend":null}`
+	var noEvents, noRows Banding
+	expectError(t, json.Unmarshal([]byte(stored), &noEvents), nil)
+	expectEqual(t, noEvents, Banding{Cuts{10, 50}, []Band{{}, {100, 5}, {100, 0}, {100, 60}}, NoTrend})
+
+	expectError(t, json.Unmarshal([]byte(strings.Replace(stored, `{"Rows":100}`, `{"Events":20}`, 1)), &noRows), nil)
+	expectEqual(t, noRows, Banding{Cuts{10, 50}, []Band{{}, {100, 5}, {0, 20}, {100, 60}}, NoTrend})
+	_, err := MeasureEvidence(noRows)
+	expectError(t, err, ErrInvalidCounts)
+}
+
 func TestWhatTheLibraryStoresStillOpens(t *testing.T) {
 	banding, err := loadEdited(`[10,50]`, `["-Infinity",0]`)
 	expectError(t, err, nil)
