@@ -3,10 +3,11 @@
 part proofs/banding
 
 import ./cuts { are_ascending, band_number }
-import ./errors { total_error }
 import ./limits { Limits, Trend }
 import ./plan { Plan, Span, error_of, is_allowed, is_best }
-import ./tally { Tally, event_count, present_events, row_count }
+import ./present { present_events }
+import ./squared_error { total_error }
+import ./tally { Tally, event_count, row_count }
 
 pub data Banding {
   // The highest value of each ordinary band but the last, rounded up if there's a step.

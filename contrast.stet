@@ -6,7 +6,7 @@
 part proofs/contrast
 
 import big
-import ./errors { exact_one, rate }
+import ./squared_error { exact_one, rate }
 import ./tally { Tally }
 
 // This many basis points make a rate of 1.

@@ -9,12 +9,12 @@
 
 part proofs/floor
 
-import ./errors { Estimate, is_at_most, squared_error }
 import ./limits { Limits, Trend }
 import ./plan {
   Plan, Span, error_of, is_lean, is_merging, last_band, level, levels_follow_trend, may_follow,
   room_is_enough,
 }
+import ./squared_error { Estimate, is_at_most, squared_error }
 import ./tally { Tally, event_count, row_count }
 
 // The least score is none if no merging meets the limits.

@@ -4,7 +4,8 @@
 part proofs/groups
 
 import ./cuts { are_ascending }
-import ./rounding { Step, present_values, rounded_values }
+import ./present { present_values }
+import ./rounding { Step, rounded_values }
 
 // Says that the column has no more than `most` distinct values, apart from missing ones.
 pub spec fn has_few_values(column: [F64], most: Int) -> Bool {

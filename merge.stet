@@ -13,13 +13,13 @@
 part proofs/merge
 
 import ./contrast { any_bands_reach_zero }
-import ./errors { joining_keeps_error, squared_error }
 import ./floor { Floor, is_rival }
 import ./limits { Limits, Trend }
 import ./plan {
   Plan, Span, can_be_one_band, error_of, has_room_of, is_allowed, is_best, is_better, is_lean,
   is_merging, last_band, last_level, level, levels_follow_trend, room_is_enough, rows_in,
 }
+import ./squared_error { joining_keeps_error, squared_error }
 import ./tally { Tally, event_count, row_count }
 
 // `frontiers[end]` has the plans that merge `groups[..end]` into `band_count` bands. Along a

@@ -1,8 +1,10 @@
 // A plan merges the first fine groups, or all of them, into bands.
 
 import ./contrast { any_bands_reach_zero, gap_is_between_rates }
-import ./errors { Estimate, compare_errors, joining_keeps_error, rate, squared_error, total_error }
 import ./limits { Limits, Trend }
+import ./squared_error {
+  Estimate, compare_errors, joining_keeps_error, rate, squared_error, total_error,
+}
 import ./tally { Tally, event_count, row_count }
 
 // A band that's made of `groups[start..end]`.

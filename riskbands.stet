@@ -16,9 +16,10 @@ import ./groups { fine_cuts, has_few_values, separates_all }
 import ./limits
 import ./merge { best_has_no_needless_split, best_plan }
 import ./plan { Plan, is_best }
+import ./present { present_events, tally_present }
 import ./rounding { is_round_cut, rounded_values, rounds_up_to }
 import ./stability
-import ./tally { present_events, row_count, tally_by_band, tally_present }
+import ./tally { row_count, tally_by_band }
 
 pub type Banding = banding.Banding
 pub type BandDrift = stability.BandDrift

@@ -3,6 +3,8 @@
 
 part proofs/rounding
 
+import ./present { present_values }
+
 // This is well inside the range in which a float holds every whole number.
 const farthest_cut = 1_000_000_000_000_000
 
@@ -40,20 +42,6 @@ fn round_up(value: F64, step: Step) -> F64 {
   whole = value.to_int(-2 * farthest_cut, 2 * farthest_cut) else return out_of_range
   multiple = (whole + Int(F64(whole) < value)).round_up(step)
   if multiple.abs() <= farthest_cut { F64(multiple) } else { out_of_range }
-}
-
-// Returns the values that aren't missing. A list that grew as it was filled could reserve twice the
-// memory, so this counts them first.
-pub fn present_values(column: [F64]) -> List<F64> {
-  claim identical(result, column.filter(value => not value.is_nan()))
-
-  var values = List<F64>()
-  values.reserve(column.count(value => not value.is_nan()))
-  for value in column {
-    if not value.is_nan() { values.push(value) }
-  }
-
-  values
 }
 
 // Returns the values that are present, each rounded up. No band can end at one that's too far below

@@ -19,13 +19,6 @@ pub fn Tally.has_same_rate(self, other: Tally) -> Bool {
 pub spec fn row_count(tallies: [Tally]) -> Int { tallies.sum(tally => tally.rows) }
 pub spec fn event_count(tallies: [Tally]) -> Int { tallies.sum(tally => tally.events) }
 
-// Counts the rows that have a value, and the outcome yes.
-pub spec fn present_events(column: [F64], outcomes: [Bool]) -> Int {
-  require column.size == outcomes.size
-
-  range_list(0, column.size).count(row => outcomes[row] and not column[row].is_nan())
-}
-
 // Says that the tally counts exactly the rows whose band number is in `first..end`.
 pub spec fn Tally.counts(
   self,
@@ -40,23 +33,6 @@ pub spec fn Tally.counts(
       == range_list(0, column.size).count(row => first <= band_number(cuts, column[row]) < end)
     and @events == range_list(0, column.size)
       .count(row => outcomes[row] and first <= band_number(cuts, column[row]) < end)
-}
-
-// Counts the rows that have a value.
-pub fn tally_present(column: [F64], outcomes: [Bool]) -> Tally {
-  require column.size == outcomes.size
-
-  claim result.rows == column.count(value => not value.is_nan())
-  claim result.events == present_events(column, outcomes)
-
-  var rows = 0, events = 0
-  for row, value in column {
-    is_present = Int(not value.is_nan())
-    rows += is_present
-    events += is_present & Int(outcomes[row])
-  }
-
-  Tally { rows, events }
 }
 
 // Returns a tally for each band, at the index of its number.

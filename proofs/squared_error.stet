@@ -1,6 +1,6 @@
 // Shows that rates are exact in the unit that the claims use.
 
-part of errors
+part of squared_error
 
 // Returns the product of the numbers up to `n`, leaving out `factor`.
 spec fn factorial_without(n: Int, factor: Int) -> Int {

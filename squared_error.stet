@@ -3,7 +3,7 @@
 // An error is a sum of fractions, so rounding could turn a tie into a win. An estimate says how far
 // off it may be, and the cases that it can't decide are worked out in big integers.
 
-part proofs/errors
+part proofs/squared_error
 
 import big
 import ./tally { Tally }
