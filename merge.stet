@@ -16,8 +16,8 @@ import ./contrast { any_bands_reach_zero }
 import ./floor { Floor, is_rival }
 import ./limits { Limits, Trend }
 import ./plan {
-  Plan, Span, can_be_one_band, error_of, has_room_of, is_allowed, is_best, is_better, is_lean,
-  is_merging, last_band, last_level, level, levels_follow_trend, room_is_enough, rows_in,
+  Plan, Span, error_of, has_room_of, is_allowed, is_best, is_better, is_lean, is_merging, last_band,
+  last_level, level, levels_follow_trend, room_is_enough, rows_in,
 }
 import ./squared_error { joining_keeps_error, squared_error }
 import ./tally { Tally, event_count, row_count }
@@ -44,7 +44,6 @@ pub fn best_plan(groups: [Tally], limits: Limits) -> Plan? {
     plan.is_complete(groups, limits) and (limits.trend is none or limits.trend == plan.trend)
   }
 
-  claim if limits.max_bands >= 1 and can_be_one_band(groups, limits) { result is not none }
   claim is_best(result, groups, limits)
 
   if limits.trend is some(trend) {
@@ -71,7 +70,6 @@ fn best_with_trend(groups: [Tally], limits: Limits, trend: Trend, floor: Floor) 
   proved require row_count(groups) <= Size.largest()
 
   claim if result is some(plan) { plan.is_complete(groups, limits) and plan.trend == trend }
-  claim if limits.max_bands >= 1 and can_be_one_band(groups, limits) { result is not none }
   claim is_unbeaten(result, groups, limits, trend, limits.max_bands)
 
   var round = Round { trend, band_count: 0, frontiers: List.filled(groups.size + 1, List<Plan>()) }
@@ -86,7 +84,6 @@ fn best_with_trend(groups: [Tally], limits: Limits, trend: Trend, floor: Floor) 
 
     // The best plan so far is always one that the caller could use.
     invariant if best is some(plan) { plan.is_complete(groups, limits) and plan.trend == trend }
-    invariant if done > 0 and can_be_one_band(groups, limits) { best is not none }
 
     frontiers = List.filled_by(groups.size + 1, end => round.next_frontier(end, groups, limits))
     next = Round { trend, band_count: done + 1, frontiers }
@@ -129,10 +126,6 @@ fn Round.next_frontier(self, end: Size, groups: [Tally], limits: Limits) -> List
     plan.covers(groups, end, limits) and plan.trend == @trend and plan.spans.size == @band_count + 1
   }
 
-  claim if not @frontiers[0].is_empty() and can_be_one_band(groups[..end], limits) {
-    not result.is_empty()
-  }
-
   var candidates = List<Plan>(), tally = Tally {}
   proof nothing_starts_at_end(candidates, groups, end, limits, @trend, @band_count + 1)
   for start in reverse 0..end {
@@ -143,10 +136,6 @@ fn Round.next_frontier(self, end: Size, groups: [Tally], limits: Limits) -> List
       plan.covers(groups, end, limits)
         and plan.trend == @trend
         and plan.spans.size == @band_count + 1
-    }
-
-    invariant if start == 0 and not @frontiers[0].is_empty() and limits.allows_band(tally) {
-      not candidates.is_empty()
     }
 
     group = groups[start]
@@ -219,7 +208,6 @@ fn frontier_of(take plans: List<Plan>, limits: Limits) -> List<Plan> {
   }
 
   claim every plan in result { (old plans).has(plan) }
-  claim result.is_empty() == (old plans).is_empty()
   claim is_in_order(result, limits)
   claim every plan in old plans {
     has_match(result, error_of(plan.spans), last_band(plan.spans), limits)

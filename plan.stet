@@ -61,13 +61,6 @@ pub spec fn is_lean(spans: [Span], limits: Limits) -> Bool {
   }
 }
 
-// Says that the groups would meet the limits as a single band.
-pub spec fn can_be_one_band(groups: [Tally], limits: Limits) -> Bool {
-  (rows, events) = (row_count(groups), event_count(groups))
-  limits.min_rows <= rows <= (limits.max_rows else rows)
-    and min(events, rows - events) >= limits.min_events
-}
-
 pub spec fn Plan.covers(self, groups: [Tally], end: Int, limits: Limits) -> Bool {
   is_merging(@spans, groups, end, limits, @trend) and rows_in(@spans) == row_count(groups[..end])
 }

@@ -15,11 +15,11 @@ import ./evidence { evidence_between }
 import ./groups { fine_cuts, has_few_values, separates_all }
 import ./limits
 import ./merge { best_has_no_needless_split, best_plan }
-import ./plan { Plan, is_best }
+import ./plan { Plan, Span, is_allowed, is_best }
 import ./present { present_events, tally_present }
 import ./rounding { is_round_cut, rounded_values, rounds_up_to }
 import ./stability
-import ./tally { row_count, tally_by_band }
+import ./tally { event_count, row_count, tally_by_band }
 
 pub type Banding = banding.Banding
 pub type BandDrift = stability.BandDrift
@@ -178,6 +178,7 @@ export fn fit(column: [F64], outcomes: [Bool], limits: Limits) -> Banding fails 
   proof {
     ordinary_rows_are_present(groups, column, outcomes, fine)
     search_weighs_every_choice(best, limits, fine, groups, column, outcomes)
+    search_weighs_one_band(best, limits, groups[1..], present)
     fine_cuts_lose_no_choice(limits, fine, column, outcomes)
     if limits.step() is some(step) {
       rounding_loses_no_choice(limits, fine, rounded_values(column, step), column, outcomes)

@@ -22,6 +22,21 @@ proof fn search_weighs_every_choice(
   }
 }
 
+// All the groups as one band are a merging too, so there's a best one if that meets the limits.
+proof fn search_weighs_one_band(best: Plan?, limits: Limits, groups: [Tally], all: Tally) {
+  require is_best(best, groups, limits), limits.min_rows >= 1, limits.max_bands >= 1
+  require all.rows == row_count(groups),
+    all.events == event_count(groups),
+    groups.size <= Size.max_items()
+
+  claim if limits.allows_band(all) { best is not none }
+
+  whole = Span { start: 0, end: groups.size, tally: all }
+  prove if limits.allows_band(all) {
+    is_allowed([whole], groups, limits, limits.trend else :rising)
+  }
+}
+
 proof fn fine_cuts_lose_no_choice(limits: Limits, fine: [F64], column: [F64], outcomes: [Bool]) {
   require limits.min_rows >= 1
 
