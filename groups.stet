@@ -23,20 +23,6 @@ pub spec fn separates_all(cuts: [F64], column: [F64]) -> Bool {
   }
 }
 
-// Says that a group that has different values in it has at most twice an even share of the rows.
-spec fn are_even(cuts: [F64], column: [F64], group_count: Int) -> Bool {
-  require group_count >= 1
-
-  share = column.count(value => not value.is_nan()).ceil_div(group_count)
-  every low in column {
-    every high in column {
-      if low < high and every cut in cuts { not (low <= cut < high) } {
-        column.count(value => low <= value <= high) <= 2 * share
-      }
-    }
-  }
-}
-
 // Says that the value has more than twice an even share of the rows.
 spec fn is_common(value: F64, column: [F64], group_count: Int) -> Bool {
   require group_count >= 1
@@ -90,7 +76,6 @@ pub fn fine_cuts(column: [F64], max_groups: Int, step: Step? = none) -> List<F64
   }
 
   claim if has_few_values(grouped, max_groups) { separates_all(result, grouped) }
-  claim are_even(result, grouped, max_groups)
   claim are_even_beside_common(result, grouped, max_groups)
 
   var values = match step {

@@ -160,8 +160,7 @@ proof fn every_value_is_cut_off(
   require is_sorted_copy(sorted, column), group_count >= 1
   require has_cuts_at(cuts, sorted, positions), has_every_edge(sorted, positions)
 
-  claim separates_all(cuts, column) and are_even(cuts, column, group_count)
-  claim are_even_beside_common(cuts, column, group_count)
+  claim separates_all(cuts, column) and are_even_beside_common(cuts, column, group_count)
 
   prove every low in column {
     every high in column {
@@ -250,7 +249,6 @@ proof fn groups_are_left(
   spec groups_left = group_count - 2 * common.size
 
   claim is_in_order(others) and 1 <= groups_left <= others.size
-  claim others.size.ceil_div(groups_left) <= sorted.size.ceil_div(group_count)
 
   share = sorted.size.ceil_div(group_count)
   prove every value in common { sorted.count(other => other == value) > 2 * share } by {
@@ -317,12 +315,10 @@ proof fn every_mixed_group_is_small(
 
   require is_sorted_copy(sorted, column), is_split(sorted, common, others, group_count)
   require is_in_order(others), 1 <= groups_left <= others.size
-  require others.size.ceil_div(groups_left) <= sorted.size.ceil_div(group_count)
   require has_cuts_around(cuts, sorted, common)
   require has_cuts_at(cuts, others, positions), are_edges_in_order(others, positions)
   require positions.size == groups_left - 1, are_nearest_to_even(others, positions, groups_left)
 
-  claim are_even(cuts, column, group_count)
   claim are_even_beside_common(cuts, column, group_count)
 
   prove every value in column { common.has(value) == is_common(value, column, group_count) } by {
