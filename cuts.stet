@@ -1,6 +1,8 @@
 // Says which band a value belongs to. Band 0 is for missing values. The ordinary bands are numbered
 // from 1, and each but the last ends at a cut point, which it includes.
 
+part proofs/cuts
+
 pub const missing_band = 0
 
 // Returns true if each cut point is a number, and is greater than those before it.
@@ -31,13 +33,4 @@ pub fn band_number(cuts: [F64], value: F64) -> Int {
   }
 
   if value.is_nan() { missing_band } else { 1 + cuts.partition_point(cut => cut < value) }
-}
-
-// No cut points can split equal values, swap two values' order, or mix up missing and real values.
-pub proof fn bands_follow_values(cuts: [F64], a: F64, b: F64) {
-  require are_ascending(cuts)
-
-  claim if a == b { band_number(cuts, a) == band_number(cuts, b) }
-  claim if a < b { band_number(cuts, a) <= band_number(cuts, b) }
-  claim (band_number(cuts, a) == 0) == a.is_nan()
 }

@@ -10,7 +10,7 @@ import ./banding {
   banding_for, comes_from, cuts_have_values_above, merging_keeps_counts, ordinary_rows_are_present,
   plan_holds_against, search_has_weighed,
 }
-import ./cuts { are_ascending, band_number }
+import ./cuts { are_ascending, band_number, bands_follow_values }
 import ./evidence { evidence_between }
 import ./groups { fine_cuts, has_few_values, separates_all }
 import ./limits
@@ -247,13 +247,7 @@ export fn fit_and_recode(edit column: [F64], outcomes: [Bool], limits: Limits) -
   found = fit(column, outcomes, limits)
 
   // Recoding keeps the values' order, whatever the cut points are.
-  prove every a in 0..column.size {
-    every b in 0..column.size {
-      if column[a] <= column[b] {
-        band_number(found.cuts, column[a]) <= band_number(found.cuts, column[b])
-      }
-    }
-  }
+  proof bands_follow_values(found.cuts, column)
 
   // Nothing may allocate from here on, since a stop for memory has to leave the column as it was.
   recode(edit column, found.cuts)
