@@ -17,7 +17,7 @@ import ./limits
 import ./merge { best_has_no_needless_split, best_plan }
 import ./plan { Plan, Span, is_allowed, is_best }
 import ./present { present_events, tally_present }
-import ./rounding { is_round_cut, rounded_values, rounds_up_to }
+import ./rounding { Step, is_round_cut, rounded_values, rounds_up_to }
 import ./stability
 import ./tally { event_count, row_count, tally_by_band }
 
@@ -135,7 +135,7 @@ export fn fit(column: [F64], outcomes: [Bool], limits: Limits) -> Banding fails 
   // No other way to merge the fine groups is better, and sound input is only refused if there's
   // none.
   claim if input_problem(column, outcomes, limits) is none {
-    fine_points = fine_cuts(column, limits.fine_groups, limits.step())
+    fine_points = fine_cuts(column, limits.fine_groups, Step.of(limits.cut_step))
     (fails or is_choice(result, fine_points, column, outcomes, limits)) and every other: Banding {
       if is_choice(other, fine_points, column, outcomes, limits) {
         succeeds and not other.is_better_than(result)
@@ -156,8 +156,8 @@ export fn fit(column: [F64], outcomes: [Bool], limits: Limits) -> Banding fails 
 
   // With a step, it's the rounded values that have to be few, and any round cut point is a choice.
   claim if input_problem(column, outcomes, limits) is none
-      and limits.step() is some(step)
-      and has_few_values(rounded_values(column, step), limits.fine_groups) {
+      and limits.cut_step != 0
+      and has_few_values(rounded_values(column, limits.cut_step), limits.fine_groups) {
     every other: Banding {
       if is_round_choice(other, column, outcomes, limits) {
         succeeds and not other.is_better_than(result)
