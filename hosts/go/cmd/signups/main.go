@@ -31,6 +31,9 @@ func run(out io.Writer, rows int) error {
 
 	// Each band has to hold at least 5% of the sign-ups, and differ from its neighbors by more than noise.
 	// It ends on a quarter of a minute, which a team can say aloud.
+	//
+	// A real job should also set MinEvents to 5, as README.md advises. This one leaves it out so that
+	// it runs with even a few rows, where that limit would refuse a month with under 5 of an outcome.
 	limits := riskbands.Limits{MinRows: max(1, rows/20), MinChiSquare: 9, CutStep: 15}
 	banding, err := riskbands.FitAndRecode(waits, abandoned, limits)
 	if err != nil {
