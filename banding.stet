@@ -4,7 +4,9 @@ part proofs/banding
 
 import ./cuts { are_ascending, band_number }
 import ./limits { Limits, Trend }
-import ./plan { Plan, Span, error_of, is_allowed, is_best }
+import ./merge { is_best }
+import ./merging { Span, error_of, holds_against, is_allowed }
+import ./plan { Plan }
 import ./present { present_events }
 import ./squared_error { total_error }
 import ./tally { Tally, event_count, row_count }

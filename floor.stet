@@ -10,10 +10,9 @@
 part proofs/floor
 
 import ./limits { Limits, Trend }
-import ./plan {
-  Plan, Span, error_of, is_lean, is_merging, last_band, level, levels_follow_trend, may_follow,
-  room_is_enough,
-}
+import ./merging { Span, error_of, is_lean, is_merging, last_band, may_follow }
+import ./plan { Plan }
+import ./room { level, levels_follow_trend, room_is_enough }
 import ./squared_error { Estimate, is_at_most, squared_error }
 import ./tally { Tally, event_count, row_count }
 

@@ -15,10 +15,11 @@ part proofs/merge
 import ./contrast { any_bands_reach_zero }
 import ./floor { Floor, is_rival }
 import ./limits { Limits, Trend }
-import ./plan {
-  Plan, Span, error_of, has_room_of, is_allowed, is_best, is_better, is_lean, is_merging, last_band,
-  last_level, level, levels_follow_trend, room_is_enough, rows_in,
+import ./merging {
+  Span, error_of, holds_against, is_allowed, is_better, is_lean, is_merging, last_band, rows_in,
 }
+import ./plan { Plan }
+import ./room { has_room_of, last_level, level, levels_follow_trend, room_is_enough }
 import ./squared_error { joining_keeps_error, squared_error }
 import ./tally { Tally, event_count, row_count }
 
@@ -31,6 +32,17 @@ spec fn Round.is_sound(self, groups: [Tally], limits: Limits) -> Bool {
   @frontiers.size == groups.size + 1 and @band_count >= 0 and every end, frontier in @frontiers {
     every plan in frontier {
       plan.covers(groups, end, limits) and plan.trend == @trend and plan.spans.size == @band_count
+    }
+  }
+}
+
+// Says that `best` holds against every merging that's allowed, so it's only none if there are none.
+pub spec fn is_best(best: Plan?, groups: [Tally], limits: Limits) -> Bool {
+  every trend: Trend {
+    every rival: List<Span> {
+      if is_allowed(rival, groups, limits, trend) {
+        best is some(plan) and holds_against(plan.spans, plan.trend, rival, trend)
+      }
     }
   }
 }

@@ -215,7 +215,7 @@ pub proof fn search_has_weighed(
 
   prove is_allowed(spans, groups[1..], limits, trend)
   same_tallies_same_error(other, spans)
-  if best is some(plan) { prove plan.holds_against(spans, trend) }
+  if best is some(plan) { prove holds_against(plan.spans, plan.trend, spans, trend) }
 }
 
 // The last band isn't empty, so no cut point is the column's largest value.
