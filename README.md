@@ -115,7 +115,7 @@ The values are first split into fine groups (groups.stet). The *even share* is t
 
 With a `CutStep`, the groups are formed in the same way from the rounded values (rounding.stet). Those over 10^15 count as one value, and those under -10^15 count as the lowest of the others.
 
-Dynamic programming merges neighbors into the bands that predict the outcomes with the least squared error, within the limits (merge.stet). Errors are compared exactly, so rounding never settles a tie (squared_error.stet), and so are gaps and chi-squares (contrast.stet). Drift is the population stability index over all the bands, which compares only how the rows are spread, and not their outcomes (stability.stet). riskbands.stet has the calls and their claims, and proofs/ has the lemmas.
+Dynamic programming merges neighbors into the bands that predict the outcomes with the least squared error, within the limits (search.stet). Errors are compared exactly, so rounding never settles a tie (squared_error.stet), and so are gaps and chi-squares (contrast.stet). Drift is the population stability index over all the bands, which compares only how the rows are spread, and not their outcomes (stability.stet). riskbands.stet has the calls and their claims, and proofs/ has the lemmas.
 
 On one core, ten million rows take about 0.3 s to fit, and a hundred million take 4 s to fit and recode. A fit uses about 16 bytes a row beside the column, and reserves up to 24, which is what `MaxMemory` counts. With a `CutStep`, it takes about the same time and memory. Merging comes on top of that, and grows with the square of `FineGroups`: it takes a few milliseconds by default, about 2.5 s and up to 1.1 GB for 1,000 groups and 20 bands, and 3 to 6 GB for 5,000 groups and 5 bands. That last is over the default limit. Time and memory also grow with the number of bands.
 

@@ -4,10 +4,10 @@ part proofs/banding
 
 import ./cuts { are_ascending, band_number }
 import ./limits { Limits, Trend }
-import ./merge { is_best }
 import ./merging { Span, error_of, holds_against, is_allowed }
 import ./plan { Plan }
 import ./present { present_events }
+import ./search { is_best }
 import ./squared_error { total_error }
 import ./tally { Tally, event_count, row_count }
 

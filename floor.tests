@@ -1,4 +1,4 @@
-import ./merge { best_plan }
+import ./search { best_plan }
 
 // A floor that's too low gives the same answers, only slowly, so the proofs don't rule that out.
 test "the floor stops the search at the best plan's last band, and not before" {

@@ -14,11 +14,11 @@ import ./cuts { are_ascending, band_number, bands_follow_values }
 import ./evidence { evidence_between }
 import ./groups { fine_cuts, has_few_values, separates_all }
 import ./limits
-import ./merge { best_has_no_needless_split, best_plan, is_best }
 import ./merging { Span, is_allowed }
 import ./plan { Plan }
 import ./present { present_events, tally_present }
 import ./rounding { Step, is_round_cut, rounded_values, rounds_up_to }
+import ./search { best_has_no_needless_split, best_plan, is_best }
 import ./stability
 import ./tally { event_count, row_count, tally_by_band }
 

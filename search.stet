@@ -10,7 +10,7 @@
 // room may be the only one that some band can follow. A frontier then keeps the best plan for every
 // last band, and is searched from its best plan down. That takes up to b * g^3 steps.
 
-part proofs/merge
+part proofs/search
 
 import ./contrast { any_bands_reach_zero }
 import ./floor { Floor, is_rival }

@@ -1,6 +1,6 @@
 // Shows that no way to merge the groups is lost from round to round, unless a kept plan is as good.
 
-part of merge
+part of search
 
 // Says that one of the plans has no more than this error, and leaves the room that this last band
 // does.
