@@ -5,12 +5,12 @@
 // the search's rounds. It only keeps estimates, which can't tell a tie from a tiny gain. So a
 // merging's score is its low estimate less a reward for each band, which is more than rounding can
 // hide. The least score then gives a floor that rises by that reward with each band. Needless
-// splits would earn it for nothing, and are left out, since the best merging never has one.
+// splits would earn it for nothing, so only lean mergings are weighed, as the best one always is.
 
 part proofs/floor
 
 import ./limits { Limits, Trend }
-import ./merging { Span, error_of, is_lean, is_merging, last_band, may_follow }
+import ./merging { Span, error_of, is_lean_merging, last_band, may_follow }
 import ./plan { Plan }
 import ./room { level, levels_follow_trend, room_is_enough }
 import ./squared_error { Estimate, is_at_most, squared_error }
@@ -24,10 +24,10 @@ pub spec fn Floor.is_under(self, spans: [Span]) -> Bool {
   @least_score is some(least) and scores_at_least(spans, least, @reward)
 }
 
-// Says that the floor is under every merging of the groups that has no needless split.
+// Says that the floor is under every lean merging of the groups.
 pub spec fn Floor.holds(self, groups: [Tally], limits: Limits) -> Bool {
-  every rival: List<Span> {
-    if is_rival(rival, groups, groups.size, limits, @trend) { @is_under(rival) }
+  every lean: List<Span> {
+    if is_lean_merging(lean, groups, groups.size, limits, @trend) { @is_under(lean) }
   }
 }
 
@@ -35,17 +35,6 @@ spec fn scores_at_least(spans: [Span], score: Int, reward: Int) -> Bool {
   opaque
 
   is_at_most(score + reward * spans.size, error_of(spans))
-}
-
-// Says that the bands are a merging of `groups[..end]`, with no needless split.
-pub spec fn is_rival(
-  spans: [Span],
-  groups: [Tally],
-  end: Int,
-  limits: Limits,
-  trend: Trend,
-) -> Bool {
-  spans.size >= 1 and is_merging(spans, groups, end, limits, trend) and is_lean(spans, limits)
 }
 
 // The pass takes about as long as one of the search's later rounds. If no more bands than this are
@@ -65,7 +54,8 @@ pub fn Floor.new(groups: [Tally], limits: Limits, trend: Trend) -> Floor {
   for done in 0..groups.size {
     invariant pass.trend == trend and pass.reward == reward and pass.endings.size == done + 1
 
-    // Each merging of the groups so far has an ending that scores as low, and leaves as much room.
+    // Each lean merging of the groups so far has an ending that scores as low, and leaves as much
+    // room.
     invariant pass.misses_nothing(groups, limits)
 
     pass.endings.push(pass.next_endings(groups, limits))
@@ -81,12 +71,12 @@ pub fn Floor.is_below(self, other: Floor) -> Bool {
   @least_score is some(score) and not (other.least_score is some(least) and least <= score)
 }
 
-// Returns true if `best` is sure to have a lower error than any merging into at least that many
-// bands, none of them needless.
+// Returns true if `best` is sure to have a lower error than any lean merging into at least that
+// many bands.
 pub fn Floor.rules_out(self, band_count: Size, best: Plan?) -> Bool {
-  claim every rival: List<Span> {
-    if result and rival.size >= band_count and @is_under(rival) {
-      best is some(plan) and error_of(plan.spans) < error_of(rival)
+  claim every lean: List<Span> {
+    if result and lean.size >= band_count and @is_under(lean) {
+      best is some(plan) and error_of(plan.spans) < error_of(lean)
     }
   }
 

@@ -1,9 +1,12 @@
 // Says what a merging of the fine groups into bands is, and which of two is better. The search is
-// proved against these definitions. In a claim, a `rival` is any merging that a plan is compared
-// with.
+// proved against these definitions. A rival is any merging that a plan is compared with.
 
+part proofs/merging
+
+import ./contrast { any_bands_reach_zero }
 import ./limits { Limits, Trend }
-import ./squared_error { squared_error }
+import ./room { levels_follow_trend }
+import ./squared_error { joining_keeps_error, squared_error }
 import ./tally { Tally, event_count, row_count }
 
 // A band that's made of `groups[start..end]`.
@@ -45,9 +48,15 @@ pub spec fn is_merging(
     }
 }
 
-// Says that no split between the bands is needless.
-pub spec fn is_lean(spans: [Span], limits: Limits) -> Bool {
-  every at in 1..spans.size {
+// A merging is lean if it has no needless split. The best one always is.
+pub spec fn is_lean_merging(
+  spans: [Span],
+  groups: [Tally],
+  end: Int,
+  limits: Limits,
+  trend: Trend,
+) -> Bool {
+  spans.size >= 1 and is_merging(spans, groups, end, limits, trend) and every at in 1..spans.size {
     not limits.is_needless_split(spans[at - 1].tally, spans[at].tally)
   }
 }

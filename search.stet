@@ -12,15 +12,15 @@
 
 part proofs/search
 
-import ./contrast { any_bands_reach_zero }
-import ./floor { Floor, is_rival }
+import ./floor { Floor }
 import ./limits { Limits, Trend }
 import ./merging {
-  Span, error_of, holds_against, is_allowed, is_better, is_lean, is_merging, last_band, rows_in,
+  Span, bands_need_groups, error_of, holds_against, is_allowed, is_better, is_merging, last_band,
+  needless_split_can_go, needless_splits_can_go, rows_in,
 }
 import ./plan { Plan }
-import ./room { has_room_of, last_level, level, levels_follow_trend, room_is_enough }
-import ./squared_error { joining_keeps_error, squared_error }
+import ./room { has_room_of, last_level, room_is_enough }
+import ./squared_error { squared_error }
 import ./tally { Tally, event_count, row_count }
 
 // `frontiers[end]` has the plans that merge `groups[..end]` into `band_count` bands. Along a

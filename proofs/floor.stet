@@ -1,4 +1,4 @@
-// Shows that each merging with no needless split has an ending that scores as low, and leaves as
+// Shows that each lean merging has an ending that scores as low, and leaves as
 // much room.
 
 part of floor
@@ -53,19 +53,19 @@ spec fn are_in_range(endings: [Ending], groups: [Tally], end: Int) -> Bool {
 
 spec fn has_match(
   endings: [Ending],
-  rival: [Span],
+  lean: [Span],
   limits: Limits,
   trend: Trend,
   reward: Int,
 ) -> Bool {
   any ending in endings {
-    scores_at_least(rival, ending.score, reward)
-      and can_stand_for(ending.last, last_band(rival), limits, trend)
+    scores_at_least(lean, ending.score, reward)
+      and can_stand_for(ending.last, last_band(lean), limits, trend)
   }
 }
 
-// Says that the endings match every rival for `groups[..end]` whose last band starts at `first` or
-// later.
+// Says that the endings match every lean merging of `groups[..end]` whose last band starts at
+// `first` or later.
 spec fn match_all(
   endings: [Ending],
   groups: [Tally],
@@ -77,9 +77,9 @@ spec fn match_all(
 ) -> Bool {
   opaque
 
-  every rival: List<Span> {
-    if is_rival(rival, groups, end, limits, trend) and rival[rival.size - 1].start >= first {
-      has_match(endings, rival, limits, trend, reward)
+  every lean: List<Span> {
+    if is_lean_merging(lean, groups, end, limits, trend) and lean[lean.size - 1].start >= first {
+      has_match(endings, lean, limits, trend, reward)
     }
   }
 }
@@ -139,41 +139,33 @@ proof fn lower_score_holds(spans: [Span], score: Int, lower: Int, reward: Int) {
   claim scores_at_least(spans, lower, reward)
 }
 
-// A rival of several bands begins with one that an earlier ending matches. The rival's last band
+// A lean merging of several bands begins with one that an earlier ending matches. Its last band
 // may follow that ending too.
 proof fn least_before_is_enough(
   earlier: [Ending],
   least: i128?,
-  rival: [Span],
+  lean: [Span],
   pass: Pass,
   groups: [Tally],
   end: Int,
   limits: Limits,
 ) {
-  require 2 <= rival.size <= Size.max_items(), limits.min_rows >= 1
-  require is_rival(rival, groups, end, limits, pass.trend)
+  require 2 <= lean.size <= Size.max_items(), limits.min_rows >= 1
+  require is_lean_merging(lean, groups, end, limits, pass.trend)
   require every ending in earlier { ending.last.rows > 0 }
-  require match_all(
-    earlier,
-    groups,
-    rival[rival.size - 1].start,
-    limits,
-    pass.trend,
-    pass.reward,
-    0,
-  )
-  require is_least_before(least, last_band(rival), earlier, limits, pass.trend)
+  require match_all(earlier, groups, lean[lean.size - 1].start, limits, pass.trend, pass.reward, 0)
+  require is_least_before(least, last_band(lean), earlier, limits, pass.trend)
 
-  claim least is some(score) and scores_at_least(rival[..rival.size - 1], score, pass.reward)
+  claim least is some(score) and scores_at_least(lean[..lean.size - 1], score, pass.reward)
 
-  start = rival[..rival.size - 1]
-  prove is_rival(start, groups, rival[rival.size - 1].start, limits, pass.trend)
+  start = lean[..lean.size - 1]
+  prove is_lean_merging(start, groups, lean[lean.size - 1].start, limits, pass.trend)
   at = earlier.find_where(ending => {
     scores_at_least(start, ending.score, pass.reward)
       and can_stand_for(ending.last, last_band(start), limits, pass.trend)
   }) else return
 
-  stand_in_is_enough(earlier[at].last, last_band(start), last_band(rival), limits, pass.trend)
+  stand_in_is_enough(earlier[at].last, last_band(start), last_band(lean), limits, pass.trend)
   if least is some(score) {
     lower_score_holds(start, earlier[at].score, score, pass.reward)
   }
@@ -206,19 +198,19 @@ proof fn one_more_start(
 
   claim match_all(after, groups, span.end, limits, pass.trend, pass.reward, span.start)
 
-  prove every rival: List<Span> {
-    if is_rival(rival, groups, span.end, limits, pass.trend)
-        and rival[rival.size - 1].start >= span.start {
-      has_match(after, rival, limits, pass.trend, pass.reward)
+  prove every lean: List<Span> {
+    if is_lean_merging(lean, groups, span.end, limits, pass.trend)
+        and lean[lean.size - 1].start >= span.start {
+      has_match(after, lean, limits, pass.trend, pass.reward)
     }
   } by {
-    if rival[rival.size - 1].start == span.start {
-      prove (rival.size == 1) == (span.start == 0)
-      if rival.size > 1 {
+    if lean[lean.size - 1].start == span.start {
+      prove (lean.size == 1) == (span.start == 0)
+      if lean.size > 1 {
         least_before_is_enough(
           pass.endings[span.start],
           least,
-          rival,
+          lean,
           pass,
           groups,
           span.end,
@@ -257,9 +249,9 @@ proof fn thinning_is_no_loss(
 
   claim match_all(kept, groups, end, limits, pass.trend, pass.reward, 0)
 
-  prove every rival: List<Span> {
-    if has_match(all, rival, limits, pass.trend, pass.reward) {
-      has_match(kept, rival, limits, pass.trend, pass.reward)
+  prove every lean: List<Span> {
+    if has_match(all, lean, limits, pass.trend, pass.reward) {
+      has_match(kept, lean, limits, pass.trend, pass.reward)
     }
   }
 }
@@ -273,11 +265,11 @@ proof fn first_ending_is_floor(pass: Pass, floor: Floor, groups: [Tally], limits
 
   claim floor.holds(groups, limits)
 
-  prove every rival: List<Span> {
-    if is_rival(rival, groups, groups.size, limits, floor.trend) { floor.is_under(rival) }
+  prove every lean: List<Span> {
+    if is_lean_merging(lean, groups, groups.size, limits, floor.trend) { floor.is_under(lean) }
   } by {
-    prove has_match(pass.endings[groups.size], rival, limits, pass.trend, pass.reward)
-    lower_scores_hold(rival, pass.reward)
+    prove has_match(pass.endings[groups.size], lean, limits, pass.trend, pass.reward)
+    lower_scores_hold(lean, pass.reward)
   }
 }
 
