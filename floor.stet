@@ -12,7 +12,7 @@ part proofs/floor
 import ./limits { Limits, Trend }
 import ./merging { Span, error_of, is_lean_merging, last_band, may_follow }
 import ./plan { Plan }
-import ./room { level, levels_follow_trend, room_is_enough }
+import ./room { has_lean_room_of, room_is_enough }
 import ./squared_error { Estimate, is_at_most, squared_error }
 import ./tally { Tally, event_count, row_count }
 
@@ -55,7 +55,7 @@ pub fn Floor.new(groups: [Tally], limits: Limits, trend: Trend) -> Floor {
     invariant pass.trend == trend and pass.reward == reward and pass.endings.size == done + 1
 
     // Each lean merging of the groups so far has an ending that scores as low, and leaves as much
-    // room.
+    // lean room.
     invariant pass.misses_nothing(groups, limits)
 
     pass.endings.push(pass.next_endings(groups, limits))
@@ -88,7 +88,7 @@ pub fn Floor.rules_out(self, band_count: Size, best: Plan?) -> Bool {
 data Ending { last: Tally, score: i128 }
 
 // `endings[end]` is for the mergings of `groups[..end]`, and is in order of score. If the limits
-// only compare rates, each leaves more room than those before it.
+// only compare rates, each leaves more lean room than those before it.
 data Pass { trend: Trend, reward: Size, endings: List<List<Ending>> }
 
 fn Pass.next_endings(self, groups: [Tally], limits: Limits) -> List<Ending> {
@@ -98,15 +98,15 @@ fn Pass.next_endings(self, groups: [Tally], limits: Limits) -> List<Ending> {
   proved require 1 <= end <= groups.size and @misses_nothing(groups, limits)
 
   claim are_in_range(result, groups, end) and are_in_order(result, limits, @trend)
-  claim match_all(result, groups, end, limits, @trend, @reward, 0)
+  claim endings_match_all(result, groups, end, limits, @trend, @reward, 0)
 
   var found = List<Ending>(), last = Tally {}
-  proof nothing_starts_at_end(found, groups, end, limits, @trend, @reward)
+  proof no_ending_starts_at_end(found, groups, end, limits, @trend, @reward)
   for start in reverse 0..@endings.size {
     invariant last.rows == row_count(groups[start..end])
     invariant last.events == event_count(groups[start..end])
     invariant are_in_range(found, groups, end)
-    invariant match_all(found, groups, end, limits, @trend, @reward, start)
+    invariant endings_match_all(found, groups, end, limits, @trend, @reward, start)
 
     group = groups[start]
     last = Tally { rows: last.rows + group.rows, events: last.events + group.events }
@@ -119,13 +119,13 @@ fn Pass.next_endings(self, groups: [Tally], limits: Limits) -> List<Ending> {
       found.push(Ending { last, score: score + Estimate {}.with_band(last).low - @reward })
     }
 
-    proof one_more_start(before, found, self, least, groups, span, limits)
+    proof one_more_ending(before, found, self, least, groups, span, limits)
   }
 
   spec all = found
   found.sort_with((a, b) => a.score < b.score)
-  if limits.only_compares_rates() { found = roomiest(found, @trend) }
-  proof thinning_is_no_loss(all, found, self, groups, limits)
+  if limits.only_compares_rates() { found = roomiest(found, limits, @trend) }
+  proof kept_endings_are_enough(all, found, self, groups, limits)
   found
 }
 
@@ -160,32 +160,35 @@ fn earns_a_cut(lower: Tally, upper: Tally, limits: Limits, trend: Trend) -> Bool
     and not limits.is_needless_split(lower, upper)
 }
 
-// Keeps the endings that leave more room than all those before them.
-fn roomiest(endings: [Ending], trend: Trend) -> List<Ending> {
+// Keeps the endings that leave more lean room than all those before them.
+fn roomiest(endings: [Ending], limits: Limits, trend: Trend) -> List<Ending> {
+  proved require limits.only_compares_rates()
   proved require scores_rise(endings) and every ending in endings { ending.last.rows > 0 }
 
-  claim scores_rise(result) and room_grows(result, trend)
+  claim scores_rise(result) and room_grows(result, limits, trend)
   claim every ending in result { endings.has(ending) }
   claim every ending in endings {
     any kept in result {
-      kept.score <= ending.score and is_as_roomy(kept.last, ending.last, trend)
+      kept.score <= ending.score and has_lean_room_of(kept.last, ending.last, limits, trend)
     }
   }
 
   var kept = List<Ending>()
   for ending in endings {
-    if kept.last() is some(last) and leaves_room_of(last.last, ending.last, trend) { continue }
+    if kept.last() is some(last) and leaves_lean_room_of(last.last, ending.last, limits, trend) {
+      continue
+    }
+
     kept.push(ending)
   }
 
   kept
 }
 
-// Of two bands with the same rate, a split after the larger is less likely to be needless.
-fn leaves_room_of(band: Tally, other: Tally, trend: Trend) -> Bool {
-  proved require band.rows > 0 and other.rows > 0
+fn leaves_lean_room_of(band: Tally, other: Tally, limits: Limits, trend: Trend) -> Bool {
+  proved require band.rows > 0 and other.rows > 0 and limits.only_compares_rates()
 
-  claim result == is_as_roomy(band, other, trend)
+  claim result == has_lean_room_of(band, other, limits, trend)
 
   if band.has_same_rate(other) { band.rows >= other.rows } else { trend.allows(band, other) }
 }

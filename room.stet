@@ -16,11 +16,20 @@ pub spec fn level(band: Tally, trend: Trend) -> Int {
 
 pub spec fn last_level(spans: [Span], trend: Trend) -> Int { level(last_band(spans), trend) }
 
-// Says that `band` leaves at least the room that `other` does.
+// Says that any band that may follow `other` may follow `band` too. A chi-square depends on the
+// bands' sizes as well as their rates, so under that limit it's only sure of the very same band.
 pub spec fn has_room_of(band: Tally, other: Tally, limits: Limits, trend: Trend) -> Bool {
   if limits.only_compares_rates() {
     level(band, trend) <= level(other, trend)
   } else {
     band == other
   }
+}
+
+// Says the same of lean mergings, which are all that the floor weighs. That asks more, since a band
+// may only follow one of its own rate there if the two are too large to join. So of two last bands
+// with the same rate, the larger leaves more lean room.
+pub spec fn has_lean_room_of(band: Tally, other: Tally, limits: Limits, trend: Trend) -> Bool {
+  has_room_of(band, other, limits, trend)
+    and (level(band, trend) < level(other, trend) or band.rows >= other.rows)
 }

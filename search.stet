@@ -132,16 +132,16 @@ fn Round.next_frontier(self, end: Size, groups: [Tally], limits: Limits) -> List
   proved require @misses_nothing(groups, limits)
 
   claim is_in_order(result, limits)
-    and matches_all(result, groups, end, limits, @trend, @band_count + 1, 0)
+    and plans_match_all(result, groups, end, limits, @trend, @band_count + 1, 0)
 
   claim every plan in result {
     plan.covers(groups, end, limits) and plan.trend == @trend and plan.spans.size == @band_count + 1
   }
 
   var candidates = List<Plan>(), tally = Tally {}
-  proof nothing_starts_at_end(candidates, groups, end, limits, @trend, @band_count + 1)
+  proof no_plan_starts_at_end(candidates, groups, end, limits, @trend, @band_count + 1)
   for start in reverse 0..end {
-    invariant matches_all(candidates, groups, end, limits, @trend, @band_count + 1, start)
+    invariant plans_match_all(candidates, groups, end, limits, @trend, @band_count + 1, start)
     invariant tally.rows == row_count(groups[start..end])
     invariant tally.events == event_count(groups[start..end])
     invariant every plan in candidates {
@@ -162,12 +162,12 @@ fn Round.next_frontier(self, end: Size, groups: [Tally], limits: Limits) -> List
     usable = last_usable(earlier, tally, limits)
     spec before = candidates
     if usable is some(at) { candidates.push(earlier[at].followed_by(span)) }
-    proof one_more_start(before, candidates, self, usable, groups, span, limits)
+    proof one_more_plan(before, candidates, self, usable, groups, span, limits)
   }
 
   spec all = candidates
   frontier = frontier_of(candidates, limits)
-  proof thinning_is_no_loss(all, frontier, groups, end, limits, @trend, @band_count + 1)
+  proof kept_plans_are_enough(all, frontier, groups, end, limits, @trend, @band_count + 1)
   frontier
 }
 
@@ -222,7 +222,7 @@ fn frontier_of(take plans: List<Plan>, limits: Limits) -> List<Plan> {
   claim every plan in result { (old plans).has(plan) }
   claim is_in_order(result, limits)
   claim every plan in old plans {
-    has_match(result, error_of(plan.spans), last_band(plan.spans), limits)
+    has_matching_plan(result, error_of(plan.spans), last_band(plan.spans), limits)
   }
 
   plans.sort_with((a, b) => not b.allows_next(a.last_tally()))
@@ -243,7 +243,7 @@ fn frontier_of(take plans: List<Plan>, limits: Limits) -> List<Plan> {
 
     // A plan is only dropped for one that has as low an error, and leaves as much room.
     invariant every seen in sorted[..at] {
-      has_match(frontier, error_of(seen.spans), last_band(seen.spans), limits)
+      has_matching_plan(frontier, error_of(seen.spans), last_band(seen.spans), limits)
     }
 
     if plan.beats(frontier.last()) { frontier.push(plan) }

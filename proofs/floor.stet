@@ -1,5 +1,5 @@
-// Shows that each lean merging has an ending that scores as low, and leaves as
-// much room.
+// Shows that each lean merging has an ending that scores as low, and leaves as much
+// lean room.
 
 part of floor
 
@@ -9,18 +9,8 @@ spec fn may_earn_a_cut(lower: Tally, upper: Tally, limits: Limits, trend: Trend)
   may_follow(lower, upper, limits, trend) and not limits.is_needless_split(lower, upper)
 }
 
-spec fn is_as_roomy(band: Tally, other: Tally, trend: Trend) -> Bool {
-  level(band, trend) < level(other, trend)
-    or (level(band, trend) == level(other, trend) and band.rows >= other.rows)
-}
-
-// Says that any band that may follow `other` may follow `band` too.
-spec fn can_stand_for(band: Tally, other: Tally, limits: Limits, trend: Trend) -> Bool {
-  if limits.only_compares_rates() { is_as_roomy(band, other, trend) } else { band == other }
-}
-
-proof fn stand_in_is_enough(band: Tally, other: Tally, next: Tally, limits: Limits, trend: Trend) {
-  require band.rows > 0, other.rows > 0, next.rows > 0, can_stand_for(band, other, limits, trend)
+proof fn lean_room_is_enough(band: Tally, other: Tally, next: Tally, limits: Limits, trend: Trend) {
+  require band.rows > 0, other.rows > 0, next.rows > 0, has_lean_room_of(band, other, limits, trend)
 
   claim if may_earn_a_cut(other, next, limits, trend) { may_earn_a_cut(band, next, limits, trend) }
 
@@ -33,14 +23,16 @@ spec fn scores_rise(endings: [Ending]) -> Bool {
   }
 }
 
-spec fn room_grows(endings: [Ending], trend: Trend) -> Bool {
+spec fn room_grows(endings: [Ending], limits: Limits, trend: Trend) -> Bool {
   every j in 0..endings.size {
-    every i in 0..j { is_as_roomy(endings[j].last, endings[i].last, trend) }
+    every i in 0..j {
+      has_lean_room_of(endings[j].last, endings[i].last, limits, trend)
+    }
   }
 }
 
 spec fn are_in_order(endings: [Ending], limits: Limits, trend: Trend) -> Bool {
-  scores_rise(endings) and if limits.only_compares_rates() { room_grows(endings, trend) }
+  scores_rise(endings) and if limits.only_compares_rates() { room_grows(endings, limits, trend) }
 }
 
 // These bounds keep a score from overflowing.
@@ -51,7 +43,7 @@ spec fn are_in_range(endings: [Ending], groups: [Tally], end: Int) -> Bool {
   }
 }
 
-spec fn has_match(
+spec fn has_matching_ending(
   endings: [Ending],
   lean: [Span],
   limits: Limits,
@@ -60,13 +52,13 @@ spec fn has_match(
 ) -> Bool {
   any ending in endings {
     scores_at_least(lean, ending.score, reward)
-      and can_stand_for(ending.last, last_band(lean), limits, trend)
+      and has_lean_room_of(ending.last, last_band(lean), limits, trend)
   }
 }
 
 // Says that the endings match every lean merging of `groups[..end]` whose last band starts at
 // `first` or later.
-spec fn match_all(
+spec fn endings_match_all(
   endings: [Ending],
   groups: [Tally],
   end: Int,
@@ -79,7 +71,7 @@ spec fn match_all(
 
   every lean: List<Span> {
     if is_lean_merging(lean, groups, end, limits, trend) and lean[lean.size - 1].start >= first {
-      has_match(endings, lean, limits, trend, reward)
+      has_matching_ending(endings, lean, limits, trend, reward)
     }
   }
 }
@@ -88,12 +80,12 @@ spec fn Pass.misses_nothing(self, groups: [Tally], limits: Limits) -> Bool {
   every end, endings in @endings {
     are_in_range(endings, groups, end)
       and are_in_order(endings, limits, @trend)
-      and match_all(endings, groups, end, limits, @trend, @reward, 0)
+      and endings_match_all(endings, groups, end, limits, @trend, @reward, 0)
   }
 }
 
 // No band is empty, so none starts at `end`.
-proof fn nothing_starts_at_end(
+proof fn no_ending_starts_at_end(
   endings: [Ending],
   groups: [Tally],
   end: Int,
@@ -101,7 +93,7 @@ proof fn nothing_starts_at_end(
   trend: Trend,
   reward: Int,
 ) {
-  claim match_all(endings, groups, end, limits, trend, reward, end)
+  claim endings_match_all(endings, groups, end, limits, trend, reward, end)
 }
 
 spec fn is_least_before(
@@ -129,7 +121,7 @@ proof fn usable_endings_come_last(band: Tally, endings: [Ending], limits: Limits
       }
     }
   } by {
-    stand_in_is_enough(endings[j].last, endings[i].last, band, limits, trend)
+    lean_room_is_enough(endings[j].last, endings[i].last, band, limits, trend)
   }
 }
 
@@ -153,7 +145,15 @@ proof fn least_before_is_enough(
   require 2 <= lean.size <= Size.max_items(), limits.min_rows >= 1
   require is_lean_merging(lean, groups, end, limits, pass.trend)
   require every ending in earlier { ending.last.rows > 0 }
-  require match_all(earlier, groups, lean[lean.size - 1].start, limits, pass.trend, pass.reward, 0)
+  require endings_match_all(
+    earlier,
+    groups,
+    lean[lean.size - 1].start,
+    limits,
+    pass.trend,
+    pass.reward,
+    0,
+  )
   require is_least_before(least, last_band(lean), earlier, limits, pass.trend)
 
   claim least is some(score) and scores_at_least(lean[..lean.size - 1], score, pass.reward)
@@ -162,16 +162,16 @@ proof fn least_before_is_enough(
   prove is_lean_merging(start, groups, lean[lean.size - 1].start, limits, pass.trend)
   at = earlier.find_where(ending => {
     scores_at_least(start, ending.score, pass.reward)
-      and can_stand_for(ending.last, last_band(start), limits, pass.trend)
+      and has_lean_room_of(ending.last, last_band(start), limits, pass.trend)
   }) else return
 
-  stand_in_is_enough(earlier[at].last, last_band(start), last_band(lean), limits, pass.trend)
+  lean_room_is_enough(earlier[at].last, last_band(start), last_band(lean), limits, pass.trend)
   if least is some(score) {
     lower_score_holds(start, earlier[at].score, score, pass.reward)
   }
 }
 
-proof fn one_more_start(
+proof fn one_more_ending(
   before: [Ending],
   after: [Ending],
   pass: Pass,
@@ -188,7 +188,15 @@ proof fn one_more_start(
     is_least_before(least, span.tally, pass.endings[span.start], limits, pass.trend)
   }
 
-  require match_all(before, groups, span.end, limits, pass.trend, pass.reward, span.start + 1)
+  require endings_match_all(
+    before,
+    groups,
+    span.end,
+    limits,
+    pass.trend,
+    pass.reward,
+    span.start + 1,
+  )
   require before.is_prefix_of(after)
   require if least is some(score) {
     after.size > 0
@@ -196,12 +204,12 @@ proof fn one_more_start(
       and is_at_most(after[after.size - 1].score + pass.reward - score, squared_error(span.tally))
   }
 
-  claim match_all(after, groups, span.end, limits, pass.trend, pass.reward, span.start)
+  claim endings_match_all(after, groups, span.end, limits, pass.trend, pass.reward, span.start)
 
   prove every lean: List<Span> {
     if is_lean_merging(lean, groups, span.end, limits, pass.trend)
         and lean[lean.size - 1].start >= span.start {
-      has_match(after, lean, limits, pass.trend, pass.reward)
+      has_matching_ending(after, lean, limits, pass.trend, pass.reward)
     }
   } by {
     if lean[lean.size - 1].start == span.start {
@@ -231,7 +239,7 @@ proof fn lower_scores_hold(spans: [Span], reward: Int) {
   }
 }
 
-proof fn thinning_is_no_loss(
+proof fn kept_endings_are_enough(
   all: [Ending],
   kept: [Ending],
   pass: Pass,
@@ -240,18 +248,18 @@ proof fn thinning_is_no_loss(
 ) {
   spec end = pass.endings.size
 
-  require match_all(all, groups, end, limits, pass.trend, pass.reward, 0)
+  require endings_match_all(all, groups, end, limits, pass.trend, pass.reward, 0)
   require every ending in all {
     any one in kept {
-      one.score <= ending.score and can_stand_for(one.last, ending.last, limits, pass.trend)
+      one.score <= ending.score and has_lean_room_of(one.last, ending.last, limits, pass.trend)
     }
   }
 
-  claim match_all(kept, groups, end, limits, pass.trend, pass.reward, 0)
+  claim endings_match_all(kept, groups, end, limits, pass.trend, pass.reward, 0)
 
   prove every lean: List<Span> {
-    if has_match(all, lean, limits, pass.trend, pass.reward) {
-      has_match(kept, lean, limits, pass.trend, pass.reward)
+    if has_matching_ending(all, lean, limits, pass.trend, pass.reward) {
+      has_matching_ending(kept, lean, limits, pass.trend, pass.reward)
     }
   }
 }
@@ -268,7 +276,7 @@ proof fn first_ending_is_floor(pass: Pass, floor: Floor, groups: [Tally], limits
   prove every lean: List<Span> {
     if is_lean_merging(lean, groups, groups.size, limits, floor.trend) { floor.is_under(lean) }
   } by {
-    prove has_match(pass.endings[groups.size], lean, limits, pass.trend, pass.reward)
+    prove has_matching_ending(pass.endings[groups.size], lean, limits, pass.trend, pass.reward)
     lower_scores_hold(lean, pass.reward)
   }
 }

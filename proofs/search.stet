@@ -4,7 +4,7 @@ part of search
 
 // Says that one of the plans has no more than this error, and leaves the room that this last band
 // does.
-spec fn has_match(plans: [Plan], error: Int, last: Tally, limits: Limits) -> Bool {
+spec fn has_matching_plan(plans: [Plan], error: Int, last: Tally, limits: Limits) -> Bool {
   any plan in plans {
     error_of(plan.spans) <= error and has_room_of(last_band(plan.spans), last, limits, plan.trend)
   }
@@ -64,7 +64,7 @@ proof fn usable_plans_come_first(frontier: [Plan], band: Tally, limits: Limits) 
 
 // Says that the plans match every merging of `groups[..end]` into `band_count` bands whose last
 // band starts at `first` or later.
-spec fn matches_all(
+spec fn plans_match_all(
   plans: [Plan],
   groups: [Tally],
   end: Int,
@@ -79,7 +79,7 @@ spec fn matches_all(
     if is_merging(rival, groups, end, limits, trend)
         and rival.size == band_count
         and last_start(rival) >= first {
-      has_match(plans, error_of(rival), last_band(rival), limits)
+      has_matching_plan(plans, error_of(rival), last_band(rival), limits)
     }
   }
 }
@@ -91,7 +91,7 @@ spec fn last_start(spans: [Span]) -> Int {
 spec fn Round.misses_nothing(self, groups: [Tally], limits: Limits) -> Bool {
   every end, frontier in @frontiers {
     is_in_order(frontier, limits)
-      and matches_all(frontier, groups, end, limits, @trend, @band_count, 0)
+      and plans_match_all(frontier, groups, end, limits, @trend, @band_count, 0)
   }
 }
 
@@ -112,7 +112,7 @@ proof fn first_round_misses_nothing(round: Round, groups: [Tally], limits: Limit
 }
 
 // No band is empty, so none starts at `end`.
-proof fn nothing_starts_at_end(
+proof fn no_plan_starts_at_end(
   plans: [Plan],
   groups: [Tally],
   end: Int,
@@ -122,7 +122,7 @@ proof fn nothing_starts_at_end(
 ) {
   require band_count >= 1
 
-  claim matches_all(plans, groups, end, limits, trend, band_count, end)
+  claim plans_match_all(plans, groups, end, limits, trend, band_count, end)
 }
 
 // No merging ends with a band that the limits refuse.
@@ -135,9 +135,9 @@ proof fn refused_band_is_no_loss(
   band_count: Int,
 ) {
   require band_count >= 1, span.adds_up(groups), not limits.allows_band(span.tally)
-  require matches_all(plans, groups, span.end, limits, trend, band_count, span.start + 1)
+  require plans_match_all(plans, groups, span.end, limits, trend, band_count, span.start + 1)
 
-  claim matches_all(plans, groups, span.end, limits, trend, band_count, span.start)
+  claim plans_match_all(plans, groups, span.end, limits, trend, band_count, span.start)
 }
 
 // A merging that ends with `span` begins with one that the earlier frontier matches. That match may
@@ -154,7 +154,7 @@ proof fn last_usable_is_enough(
   require 1 <= rival.size <= Size.max_items(), span.adds_up(groups), limits.min_rows >= 1
   require is_merging(rival, groups, span.end, limits, trend), last_start(rival) == span.start
   require is_in_order(earlier, limits),
-    matches_all(earlier, groups, span.start, limits, trend, rival.size - 1, 0)
+    plans_match_all(earlier, groups, span.start, limits, trend, rival.size - 1, 0)
   require every plan in earlier { plan.trend == trend and plan.spans.size == rival.size - 1 }
   require is_last_usable(usable, earlier, span.tally, limits)
 
@@ -165,7 +165,7 @@ proof fn last_usable_is_enough(
   start = rival[..rival.size - 1]
   prove rival[rival.size - 1].tally == span.tally
   prove error_of(rival) == error_of(start) + squared_error(span.tally)
-  prove has_match(earlier, error_of(start), last_band(start), limits)
+  prove has_matching_plan(earlier, error_of(start), last_band(start), limits)
   found = earlier.find_where(plan => {
     error_of(plan.spans) <= error_of(start)
       and has_room_of(last_band(plan.spans), last_band(start), limits, plan.trend)
@@ -178,7 +178,7 @@ proof fn last_usable_is_enough(
   prove earlier[found].may_add(span.tally, limits)
 }
 
-proof fn one_more_start(
+proof fn one_more_plan(
   before: [Plan],
   after: [Plan],
   round: Round,
@@ -194,19 +194,24 @@ proof fn one_more_start(
   spec band_count = round.band_count + 1
 
   require is_last_usable(usable, earlier, span.tally, limits)
-  require matches_all(before, groups, span.end, limits, round.trend, band_count, span.start + 1)
+  require plans_match_all(before, groups, span.end, limits, round.trend, band_count, span.start + 1)
   require before.is_prefix_of(after)
   require if usable is some(at) {
-    has_match(after, error_of(earlier[at].spans) + squared_error(span.tally), span.tally, limits)
+    has_matching_plan(
+      after,
+      error_of(earlier[at].spans) + squared_error(span.tally),
+      span.tally,
+      limits,
+    )
   }
 
-  claim matches_all(after, groups, span.end, limits, round.trend, band_count, span.start)
+  claim plans_match_all(after, groups, span.end, limits, round.trend, band_count, span.start)
 
   prove every rival: List<Span> {
     if is_merging(rival, groups, span.end, limits, round.trend)
         and rival.size == band_count
         and last_start(rival) >= span.start {
-      has_match(after, error_of(rival), last_band(rival), limits)
+      has_matching_plan(after, error_of(rival), last_band(rival), limits)
     }
   } by {
     if last_start(rival) == span.start {
@@ -216,7 +221,7 @@ proof fn one_more_start(
 }
 
 // A frontier that matches each candidate matches all that they do.
-proof fn thinning_is_no_loss(
+proof fn kept_plans_are_enough(
   candidates: [Plan],
   frontier: [Plan],
   groups: [Tally],
@@ -225,14 +230,14 @@ proof fn thinning_is_no_loss(
   trend: Trend,
   band_count: Int,
 ) {
-  require matches_all(candidates, groups, end, limits, trend, band_count, 0)
+  require plans_match_all(candidates, groups, end, limits, trend, band_count, 0)
   require every plan in candidates { plan.trend == trend }
     and every plan in frontier { plan.trend == trend }
   require every plan in candidates {
-    has_match(frontier, error_of(plan.spans), last_band(plan.spans), limits)
+    has_matching_plan(frontier, error_of(plan.spans), last_band(plan.spans), limits)
   }
 
-  claim matches_all(frontier, groups, end, limits, trend, band_count, 0)
+  claim plans_match_all(frontier, groups, end, limits, trend, band_count, 0)
 }
 
 // The last plan on the last frontier is the best that has this many bands.
@@ -253,7 +258,7 @@ proof fn last_plan_is_best(round: Round, groups: [Tally], limits: Limits) {
 spec fn Round.matches(self, other: Round, limits: Limits) -> Bool {
   @frontiers.size == other.frontiers.size and every end, frontier in other.frontiers {
     every plan in frontier {
-      has_match(@frontiers[end], error_of(plan.spans), last_band(plan.spans), limits)
+      has_matching_plan(@frontiers[end], error_of(plan.spans), last_band(plan.spans), limits)
     }
   }
 }
@@ -276,7 +281,7 @@ proof fn longer_merging_is_matched(
   require is_merging(rival, groups, end, limits, round.trend), limits.min_rows >= 1
   require round.band_count <= rival.size <= Size.max_items()
 
-  claim has_match(round.frontiers[end], error_of(rival), last_band(rival), limits)
+  claim has_matching_plan(round.frontiers[end], error_of(rival), last_band(rival), limits)
 
   trend = round.trend
   if rival.size == round.band_count { return }
@@ -298,7 +303,7 @@ proof fn longer_merging_is_matched(
 
   prove is_merging(shorter, groups, end, limits, trend)
   prove error_of(shorter) <= error_of(rival)
-  prove has_match(next.frontiers[end], error_of(shorter), last_band(shorter), limits)
+  prove has_matching_plan(next.frontiers[end], error_of(shorter), last_band(shorter), limits)
 }
 
 proof fn more_bands_are_no_better(
