@@ -61,8 +61,8 @@ pub fn Floor.new(groups: [Tally], limits: Limits, trend: Trend) -> Floor {
     pass.endings.push(pass.next_endings(groups, limits))
   }
 
-  floor = Floor { trend, reward, least_score: pass.endings[groups.size].first()?.score }
-  proof first_ending_is_floor(pass, floor, groups, limits)
+  floor = Floor { trend, reward, least_score: pass.endings[groups.size].last()?.score }
+  proof last_ending_is_floor(pass, floor, groups, limits)
   floor
 }
 
@@ -87,8 +87,8 @@ pub fn Floor.rules_out(self, band_count: Size, best: Plan?) -> Bool {
 // The last band of a merging of the first groups, and that merging's score.
 data Ending { last: Tally, score: i128 }
 
-// `endings[end]` is for the mergings of `groups[..end]`, and is in order of score. If the limits
-// only compare rates, each leaves more lean room than those before it.
+// `endings[end]` is for the lean mergings of `groups[..end]`. Like the search's plans, they have
+// the best last, so their scores fall. If the limits only compare rates, so does their lean room.
 data Pass { trend: Trend, reward: Size, endings: List<List<Ending>> }
 
 fn Pass.next_endings(self, groups: [Tally], limits: Limits) -> List<Ending> {
@@ -125,6 +125,7 @@ fn Pass.next_endings(self, groups: [Tally], limits: Limits) -> List<Ending> {
   spec all = found
   found.sort_with((a, b) => a.score < b.score)
   if limits.only_compares_rates() { found = roomiest(found, limits, @trend) }
+  found.reverse()
   proof kept_endings_are_enough(all, found, self, groups, limits)
   found
 }
@@ -140,14 +141,14 @@ fn least_before(band: Tally, endings: [Ending], limits: Limits, trend: Trend) ->
 
   claim is_least_before(result, band, endings, limits, trend)
 
-  proof usable_endings_come_last(band, endings, limits, trend)
-  first = if limits.only_compares_rates() {
-    endings.partition_point(ending => not earns_a_cut(ending.last, band, limits, trend))
+  proof usable_endings_come_first(band, endings, limits, trend)
+  last_usable = if limits.only_compares_rates() {
+    endings.partition_point(ending => earns_a_cut(ending.last, band, limits, trend)) - 1
   } else {
-    try endings.find_where(ending => earns_a_cut(ending.last, band, limits, trend))
+    try endings.find_last_where(ending => earns_a_cut(ending.last, band, limits, trend))
   }
 
-  endings.get(first)?.score
+  endings.get(last_usable)?.score
 }
 
 fn earns_a_cut(lower: Tally, upper: Tally, limits: Limits, trend: Trend) -> Bool {
@@ -160,7 +161,7 @@ fn earns_a_cut(lower: Tally, upper: Tally, limits: Limits, trend: Trend) -> Bool
     and not limits.is_needless_split(lower, upper)
 }
 
-// Keeps the endings that leave more lean room than all those before them.
+// Takes endings whose scores rise, and keeps those that leave more lean room than all before them.
 fn roomiest(endings: [Ending], limits: Limits, trend: Trend) -> List<Ending> {
   proved require limits.only_compares_rates()
   proved require scores_rise(endings) and every ending in endings { ending.last.rows > 0 }

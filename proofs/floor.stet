@@ -32,7 +32,14 @@ spec fn room_grows(endings: [Ending], limits: Limits, trend: Trend) -> Bool {
 }
 
 spec fn are_in_order(endings: [Ending], limits: Limits, trend: Trend) -> Bool {
-  scores_rise(endings) and if limits.only_compares_rates() { room_grows(endings, limits, trend) }
+  every j in 0..endings.size {
+    every i in 0..j {
+      endings[i].score >= endings[j].score
+        and if limits.only_compares_rates() {
+          has_lean_room_of(endings[i].last, endings[j].last, limits, trend)
+        }
+    }
+  }
 }
 
 // These bounds keep a score from overflowing.
@@ -110,18 +117,18 @@ spec fn is_least_before(
   }
 }
 
-proof fn usable_endings_come_last(band: Tally, endings: [Ending], limits: Limits, trend: Trend) {
+proof fn usable_endings_come_first(band: Tally, endings: [Ending], limits: Limits, trend: Trend) {
   require band.rows > 0, are_in_order(endings, limits, trend)
   require every ending in endings { ending.last.rows > 0 }
 
   claim every j in 0..endings.size {
     every i in 0..j {
-      if limits.only_compares_rates() and may_earn_a_cut(endings[i].last, band, limits, trend) {
-        may_earn_a_cut(endings[j].last, band, limits, trend)
+      if limits.only_compares_rates() and may_earn_a_cut(endings[j].last, band, limits, trend) {
+        may_earn_a_cut(endings[i].last, band, limits, trend)
       }
     }
   } by {
-    lean_room_is_enough(endings[j].last, endings[i].last, band, limits, trend)
+    lean_room_is_enough(endings[i].last, endings[j].last, band, limits, trend)
   }
 }
 
@@ -264,12 +271,10 @@ proof fn kept_endings_are_enough(
   }
 }
 
-proof fn first_ending_is_floor(pass: Pass, floor: Floor, groups: [Tally], limits: Limits) {
+proof fn last_ending_is_floor(pass: Pass, floor: Floor, groups: [Tally], limits: Limits) {
   require pass.misses_nothing(groups, limits), pass.endings.size == groups.size + 1
   require floor.trend == pass.trend, floor.reward == pass.reward
-  require if pass.endings[groups.size].size > 0 {
-    floor.least_score == pass.endings[groups.size][0].score
-  }
+  require if pass.endings[groups.size].last() is some(last) { floor.least_score == last.score }
 
   claim floor.holds(groups, limits)
 
