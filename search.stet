@@ -59,31 +59,43 @@ pub fn best_plan(groups: [Tally], limits: Limits) -> Plan? {
   claim is_best(result, groups, limits)
 
   if limits.trend is some(trend) {
-    return best_with_trend(groups, limits, trend, Floor(groups, limits, trend))
+    return best_with_trend(groups, limits, Floor(groups, limits, trend))
   }
 
   // The trend with the lower floor goes first, since its best plan may rule out the other.
-  (up, down) = (Floor(groups, limits, :rising), Floor(groups, limits, :falling))
-  (lower, higher) = if down.is_below(up) { (down, up) } else { (up, down) }
-  first = best_with_trend(groups, limits, lower.trend, lower)
-  if higher.rules_out(1, first) {
+  var lower = Floor(groups, limits, :rising), higher = Floor(groups, limits, :falling)
+  if higher.is_below(lower) { swap(edit lower, edit higher) }
+
+  best = best_with_trend(groups, limits, lower)
+  if higher.rules_out(1, best) {
     proof needless_splits_can_go(max(limits.max_bands, 0), groups, limits, higher.trend)
-    return first
+    return best
   }
 
-  second = best_with_trend(groups, limits, higher.trend, higher)
-  (rising, falling) = if lower.trend == :rising { (first, second) } else { (second, first) }
-  if falling is some(plan) and plan.beats(rising) { falling } else { rising }
+  winner(best, best_with_trend(groups, limits, higher))
 }
 
-fn best_with_trend(groups: [Tally], limits: Limits, trend: Trend, floor: Floor) -> Plan? {
+// Picks between the two trends' best plans. On a tie, the rising one wins.
+fn winner(take a: Plan?, take b: Plan?) -> Plan? {
+  if a is some(plan) and plan.trend == :falling {
+    return if plan.beats(b) { a } else { b }
+  }
+
+  if b is some(plan) and plan.beats(a) { b } else { a }
+}
+
+// Returns the best plan that keeps to the floor's trend.
+fn best_with_trend(groups: [Tally], limits: Limits, floor: Floor) -> Plan? {
   require limits.min_rows >= 1
-  proved require floor.trend == trend and floor.holds(groups, limits)
-  proved require row_count(groups) <= Size.largest()
+  proved require floor.holds(groups, limits) and row_count(groups) <= Size.largest()
 
-  claim if result is some(plan) { plan.is_complete(groups, limits) and plan.trend == trend }
-  claim is_unbeaten(result, groups, limits, trend, limits.max_bands)
+  claim if result is some(plan) {
+    plan.is_complete(groups, limits) and plan.trend == floor.trend
+  }
 
+  claim is_unbeaten(result, groups, limits, floor.trend, limits.max_bands)
+
+  trend = floor.trend
   var round = Round { trend, band_count: 0, frontiers: List.filled(groups.size + 1, List<Plan>()) }
   round.frontiers[0].push(Plan(trend))
   proof first_round_misses_nothing(round, groups, limits)
