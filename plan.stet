@@ -55,7 +55,8 @@ pub fn Plan.can_add(self, band: Tally, limits: Limits) -> Bool {
   @allows_next(band) and (@spans.is_empty() or limits.allows_neighbors(@last_tally(), band))
 }
 
-pub fn Plan.followed_by(self, span: Span) -> Plan {
+// This is in the search's inner loop, where a call would add up to a tenth to its work.
+pub inline fn Plan.followed_by(self, span: Span) -> Plan {
   proved require span.tally.rows > 0 and rows_in(@spans) + span.tally.rows <= Size.largest()
 
   claim result.trend == @trend and result.spans == @spans + [span]

@@ -2,66 +2,6 @@
 
 part of search
 
-// Says that one of the plans has no more than this error, and leaves the room that this last band
-// does.
-spec fn has_matching_plan(plans: [Plan], error: Int, last: Tally, limits: Limits) -> Bool {
-  any plan in plans {
-    error_of(plan.spans) <= error and has_room_of(last_band(plan.spans), last, limits, plan.trend)
-  }
-}
-
-spec fn errors_fall(plans: [Plan]) -> Bool {
-  every j in 0..plans.size {
-    every i in 0..j { error_of(plans[i].spans) >= error_of(plans[j].spans) }
-  }
-}
-
-// Says that the errors fall along the frontier, and the levels rise if only rates are compared.
-spec fn is_in_order(frontier: [Plan], limits: Limits) -> Bool {
-  errors_fall(frontier)
-    and if limits.only_compares_rates() {
-      every j in 0..frontier.size {
-        every i in 0..j {
-          last_level(frontier[i].spans, frontier[i].trend)
-            <= last_level(frontier[j].spans, frontier[j].trend)
-        }
-      }
-    }
-}
-
-// Says that `usable` is the position of the last plan that may add the band, if any may.
-spec fn is_last_usable(usable: Int?, frontier: [Plan], band: Tally, limits: Limits) -> Bool {
-  (if usable is some(at) {
-    0 <= at < frontier.size and frontier[at].may_add(band, limits)
-  })
-    and every at, plan in frontier {
-      if plan.may_add(band, limits) { at <= (usable else -1) }
-    }
-}
-
-proof fn usable_plans_come_first(frontier: [Plan], band: Tally, limits: Limits) {
-  require band.rows > 0, is_in_order(frontier, limits), limits.only_compares_rates()
-  require every plan in frontier {
-    plan.trend == frontier[0].trend and plan.spans.size == frontier[0].spans.size
-  }
-
-  claim every j in 0..frontier.size {
-    every i in 0..j {
-      if frontier[j].may_add(band, limits) { frontier[i].may_add(band, limits) }
-    }
-  } by {
-    if not frontier[i].spans.is_empty() {
-      room_is_enough(
-        last_band(frontier[i].spans),
-        last_band(frontier[j].spans),
-        band,
-        limits,
-        frontier[i].trend,
-      )
-    }
-  }
-}
-
 // Says that the plans match every merging of `groups[..end]` into `band_count` bands whose last
 // band starts at `first` or later.
 spec fn plans_match_all(
@@ -89,9 +29,9 @@ spec fn last_start(spans: [Span]) -> Int {
 }
 
 spec fn Round.misses_nothing(self, groups: [Tally], limits: Limits) -> Bool {
-  every end, frontier in @frontiers {
-    is_in_order(frontier, limits)
-      and plans_match_all(frontier, groups, end, limits, @trend, @band_count, 0)
+  every end, shortlist in @shortlists {
+    is_in_order(shortlist, limits)
+      and plans_match_all(shortlist, groups, end, limits, @trend, @band_count, 0)
   }
 }
 
@@ -106,7 +46,7 @@ spec fn is_unbeaten(best: Plan?, groups: [Tally], limits: Limits, trend: Trend, 
 }
 
 proof fn first_round_misses_nothing(round: Round, groups: [Tally], limits: Limits) {
-  require round.is_sound(groups, limits), round.band_count == 0, round.frontiers[0].size == 1
+  require round.is_sound(groups, limits), round.band_count == 0, round.shortlists[0].size == 1
 
   claim round.misses_nothing(groups, limits)
 }
@@ -140,8 +80,8 @@ proof fn refused_band_is_no_loss(
   claim plans_match_all(plans, groups, span.end, limits, trend, band_count, span.start)
 }
 
-// A merging that ends with `span` begins with one that the earlier frontier matches. That match may
-// be followed by `span` too, and the last usable plan has no more error than it has.
+// A merging that ends with `span` begins with one that the earlier shortlist matches. That match
+// may be followed by `span` too, and the last usable plan has no more error than it has.
 proof fn last_usable_is_enough(
   earlier: [Plan],
   usable: Int?,
@@ -190,7 +130,7 @@ proof fn one_more_plan(
   require round.is_sound(groups, limits), round.misses_nothing(groups, limits)
   require span.adds_up(groups), limits.min_rows >= 1
 
-  spec earlier = round.frontiers[span.start]
+  spec earlier = round.shortlists[span.start]
   spec band_count = round.band_count + 1
 
   require is_last_usable(usable, earlier, span.tally, limits)
@@ -220,10 +160,10 @@ proof fn one_more_plan(
   }
 }
 
-// A frontier that matches each candidate matches all that they do.
+// A shortlist that matches each candidate matches all that they do.
 proof fn kept_plans_are_enough(
   candidates: [Plan],
-  frontier: [Plan],
+  shortlist: [Plan],
   groups: [Tally],
   end: Int,
   limits: Limits,
@@ -232,34 +172,30 @@ proof fn kept_plans_are_enough(
 ) {
   require plans_match_all(candidates, groups, end, limits, trend, band_count, 0)
   require every plan in candidates { plan.trend == trend }
-    and every plan in frontier { plan.trend == trend }
-  require every plan in candidates {
-    has_matching_plan(frontier, error_of(plan.spans), last_band(plan.spans), limits)
-  }
+    and every plan in shortlist { plan.trend == trend }
+  require has_match_for_each(shortlist, candidates, limits)
 
-  claim plans_match_all(frontier, groups, end, limits, trend, band_count, 0)
+  claim plans_match_all(shortlist, groups, end, limits, trend, band_count, 0)
 }
 
-// The last plan on the last frontier is the best that has this many bands.
+// The last plan on the last shortlist is the best that has this many bands.
 proof fn last_plan_is_best(round: Round, groups: [Tally], limits: Limits) {
   require round.is_sound(groups, limits), round.misses_nothing(groups, limits)
 
-  spec frontier = round.frontiers[groups.size]
+  spec shortlist = round.shortlists[groups.size]
 
   claim every rival: List<Span> {
     if is_merging(rival, groups, groups.size, limits, round.trend)
         and rival.size == round.band_count {
-      frontier.size > 0 and error_of(frontier[frontier.size - 1].spans) <= error_of(rival)
+      shortlist.size > 0 and error_of(shortlist[shortlist.size - 1].spans) <= error_of(rival)
     }
   }
 }
 
 // Says that each plan of the other round has a match in this one, at the same end.
 spec fn Round.matches(self, other: Round, limits: Limits) -> Bool {
-  @frontiers.size == other.frontiers.size and every end, frontier in other.frontiers {
-    every plan in frontier {
-      has_matching_plan(@frontiers[end], error_of(plan.spans), last_band(plan.spans), limits)
-    }
+  @shortlists.size == other.shortlists.size and every end, shortlist in other.shortlists {
+    has_match_for_each(@shortlists[end], shortlist, limits)
   }
 }
 
@@ -281,7 +217,7 @@ proof fn longer_merging_is_matched(
   require is_merging(rival, groups, end, limits, round.trend), limits.min_rows >= 1
   require round.band_count <= rival.size <= Size.max_items()
 
-  claim has_matching_plan(round.frontiers[end], error_of(rival), last_band(rival), limits)
+  claim has_matching_plan(round.shortlists[end], error_of(rival), last_band(rival), limits)
 
   trend = round.trend
   if rival.size == round.band_count { return }
@@ -289,7 +225,7 @@ proof fn longer_merging_is_matched(
   start = rival[..rival.size - 1]
   last = rival[rival.size - 1]
   longer_merging_is_matched(start, last.start, round, next, groups, limits)
-  earlier = round.frontiers[last.start]
+  earlier = round.shortlists[last.start]
   at = earlier.find_where(plan => {
     error_of(plan.spans) <= error_of(start)
       and has_room_of(last_band(plan.spans), last_band(start), limits, plan.trend)
@@ -303,7 +239,7 @@ proof fn longer_merging_is_matched(
 
   prove is_merging(shorter, groups, end, limits, trend)
   prove error_of(shorter) <= error_of(rival)
-  prove has_matching_plan(next.frontiers[end], error_of(shorter), last_band(shorter), limits)
+  prove has_matching_plan(next.shortlists[end], error_of(shorter), last_band(shorter), limits)
 }
 
 proof fn more_bands_are_no_better(
