@@ -1,6 +1,8 @@
 // What the caller asks of the ordinary bands. None of it applies to the band for missing values.
 
-import ./contrast { basis_points, chi_square_reaches, gap_reaches, have_chi_square, have_gap }
+import ./contrast {
+  any_bands_reach_zero, basis_points, chi_square_reaches, gap_reaches, have_chi_square, have_gap,
+}
 import ./rounding { Step }
 import ./tally { Tally }
 
@@ -75,7 +77,9 @@ pub inline fn Limits.allows_neighbors(self, a: Tally, b: Tally) -> Bool {
 
   claim result == @are_met_between(a, b)
 
-  have_gap(a, b, @min_gap) and have_chi_square(a, b, @min_chi_square)
+  // Without a limit on chi-square, this saves a call.
+  proof any_bands_reach_zero(a, b, min(@min_chi_square, 0))
+  have_gap(a, b, @min_gap) and (@only_compares_rates() or have_chi_square(a, b, @min_chi_square))
 }
 
 // Returns true if the two bands have the same rate, and wouldn't be too large as one.

@@ -52,7 +52,8 @@ pub fn Plan.can_add(self, band: Tally, limits: Limits) -> Bool {
 
   claim result == @may_add(band, limits)
 
-  @allows_next(band) and (@spans.is_empty() or limits.allows_neighbors(@last_tally(), band))
+  last = @spans.last() else return true
+  @trend.allows(last.tally, band) and limits.allows_neighbors(last.tally, band)
 }
 
 // This is in the search's inner loop, where a call would add up to a tenth to its work.
