@@ -75,24 +75,13 @@ pub fn rounded_values(column: [F64], step: Step) -> List<F64> {
   }
 
   var values = present_values(column)
-  for at, edit value in values {
-    invariant every row in 0..at { identical(values[row], round_up(present[row], step)) }
-    invariant every row in at..values.size { identical(values[row], present[row]) }
-
-    value = round_up(value, step)
-  }
+  for edit value in values { value = round_up(value, step) }
 
   spec multiples = values
   proof multiples_are_the_round_cuts(multiples, column, step)
 
   lowest = lowest_finite(values)
-  for at, edit value in values {
-    invariant every row in 0..at {
-      values[row] == (if multiples[row] < lowest { lowest } else { multiples[row] })
-    }
-
-    invariant every row in at..values.size { identical(values[row], multiples[row]) }
-
+  for edit value in values {
     if value < lowest { value = lowest }
   }
 

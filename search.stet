@@ -113,6 +113,8 @@ inline fn run_rounds<Kind: ShortlistKind>(groups: [Tally], limits: Limits, floor
   var best: Plan? = none
   for done in 0..min(limits.max_bands, groups.size) {
     invariant round.is_sound(groups, limits) and round.trend == trend and round.band_count == done
+
+    // Each merging into this many bands has a match, and none into as few beats the best so far.
     invariant round.misses_nothing(groups, limits)
       and is_unbeaten(best, groups, limits, trend, done)
 

@@ -220,7 +220,6 @@ proof fn one_more_ending(
     }
   } by {
     if lean[lean.size - 1].start == span.start {
-      prove (lean.size == 1) == (span.start == 0)
       if lean.size > 1 {
         least_before_is_enough(
           pass.endings[span.start],

@@ -47,14 +47,14 @@ pub proof fn needless_split_can_go(
   prove limits.min_gap <= 0 and limits.min_chi_square <= 0
   if at > 1 {
     any_bands_reach_zero(spans[at - 2].tally, tally, limits.min_chi_square)
-    prove limits.are_met_between(spans[at - 2].tally, tally)
     levels_follow_trend(spans[at - 2].tally, lower.tally, trend)
+
+    // The joined band has the lower one's rate, so it keeps to the trend too.
     levels_follow_trend(spans[at - 2].tally, tally, trend)
   }
 
   if at + 1 < spans.size {
     any_bands_reach_zero(tally, spans[at + 1].tally, limits.min_chi_square)
-    prove limits.are_met_between(tally, spans[at + 1].tally)
     levels_follow_trend(upper.tally, spans[at + 1].tally, trend)
     levels_follow_trend(tally, spans[at + 1].tally, trend)
   }
