@@ -174,6 +174,12 @@ export fn fit(column: [F64], outcomes: [Bool], limits: Limits) -> Banding fails 
   if not limits.has_enough_events(present) { fail :too_few_events }
 
   fine = fine_cuts(column, limits.fine_groups, limits.step())
+
+  // A band's cut point is one of these, so it's round too.
+  prove if limits.cut_step != 0 {
+    every cut in fine { is_round_cut(cut, column, limits.cut_step) }
+  }
+
   groups = tally_by_band(column, outcomes, fine)
   best = best_plan(groups[1..], limits)
   proof {
